@@ -1,0 +1,15 @@
+# Notes
+
+## Open questions about the spec
+- **How is a handicap applied?** SPEC.md gives no formula. Here it's a whole number of milliseconds that's taken off the raw time, and the table has one for each pair of age category and boat class. A regatta that uses percentages, or seconds per kilometer, has to work out the milliseconds for its course. A true percentage of each crew's own time can't be expressed.
+- **Which place follows a tie?** Here places are skipped, as in 1, 2, 2, 4.
+- **Can two crews have one bow number?** Here they can't, since the spec has no other way to order a tie. Races that reuse numbers have to be renumbered to be ranked together.
+- **What about a crew that didn't finish?** The spec gives every crew a time, so the caller leaves such a crew out.
+
+## Rules that must always hold
+1. In one category and class, a crew that rowed faster never gets a slower adjusted time, or a worse place.
+2. An adjusted time is the raw time less the crew's own handicap, rounded exactly to hundredths, with halves going up.
+3. Crews with equal rounded times share a place, and are listed by bow number. A crew's place is one more than the number of crews with a faster rounded time.
+4. The ranking is the same whenever it's worked out, in whatever order the crews and the handicaps are given.
+5. Every crew appears exactly once in the ranking.
+6. Bad data is refused, and never ranked on a guess.
