@@ -13,3 +13,6 @@
 4. The ranking is the same whenever it's worked out, in whatever order the crews and the handicaps are given.
 5. Every crew appears exactly once in the ranking.
 6. Bad data is refused, and never ranked on a guess.
+
+## Other rules
+- An adjusted time of 1 to 4 ms is positive, so it's accepted, and rounds to 0.

@@ -63,3 +63,52 @@ pub fn Table.allowance_ms(self, category: Str, boat_class: Str) -> Int? {
 pub spec fn conflict(a: Handicap, b: Handicap) -> Bool {
   a.category == b.category and a.boat_class == b.boat_class and a.allowance_ms != b.allowance_ms
 }
+
+// A crew that finished, and the time that it took over the course.
+pub data Crew { bow: Int, category: Text, boat_class: Text, raw_ms: Int }
+
+// Why a crew can't be given a result. Each of these would otherwise put it in a place that it
+// didn't earn, as when a timing system reports 0 for a crew that didn't finish.
+pub type Problem = raw_time_not_positive | no_handicap | adjusted_time_not_positive
+
+pub data InvalidCrew { bow: Int, problem: Problem }
+
+InvalidCrew is Shown {
+  fn text(self) -> Text {
+    match @problem {
+      :raw_time_not_positive => "bow {@bow} has a raw time of zero or less"
+      :no_handicap => "bow {@bow} has a category and class that aren't in the handicap table"
+      :adjusted_time_not_positive => "bow {@bow} has a handicap that takes away all of its time"
+    }
+  }
+}
+
+// Returns the crew's raw time less its allowance, in hundredths of a second, with halves going up.
+pub fn adjusted_hundredths(crew: Crew, handicaps: Table) -> Int fails InvalidCrew {
+  claim succeeds == can_be_adjusted(crew, handicaps)
+  claim if succeeds { is_adjusted_time(result, crew, handicaps) }
+
+  bow = crew.bow
+  if crew.raw_ms <= 0 { fail InvalidCrew { bow, problem: :raw_time_not_positive } }
+  allowance_ms = handicaps.allowance_ms(crew.category, crew.boat_class)
+    else fail InvalidCrew { bow, problem: :no_handicap }
+
+  // The difference of two Ints may not fit in one, but a tenth of it does.
+  adjusted_ms = i128(crew.raw_ms) - allowance_ms
+  if adjusted_ms <= 0 {
+    fail InvalidCrew { bow, problem: :adjusted_time_not_positive }
+  }
+
+  Int((adjusted_ms + 5) / 10)
+}
+
+pub spec fn can_be_adjusted(crew: Crew, handicaps: Table) -> Bool {
+  allowance_ms = handicaps.allowance_ms(crew.category, crew.boat_class) else return false
+  crew.raw_ms > 0 and crew.raw_ms > allowance_ms
+}
+
+// The exact time is at most 5 ms below the rounded one, and less than 5 ms above it.
+pub spec fn is_adjusted_time(hundredths: Int, crew: Crew, handicaps: Table) -> Bool {
+  allowance_ms = handicaps.allowance_ms(crew.category, crew.boat_class) else return false
+  10 * hundredths - 5 <= crew.raw_ms - allowance_ms < 10 * hundredths + 5
+}

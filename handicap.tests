@@ -39,3 +39,67 @@ test "a conflict's message names the category and the class" {
   conflict = ConflictingHandicaps { category: "D", boat_class: "1x" }
   expect "{conflict}" == "category D, class 1x has two different handicaps"
 }
+
+fn sculler(bow: Int, category: Str, raw_ms: Int) -> Crew {
+  Crew { bow, category, boat_class: "1x", raw_ms }
+}
+
+// Adjusts a time by a table that has just this allowance.
+fn adjust(raw_ms: Int, allowance_ms: Int) -> Int {
+  adjusted_hundredths(sculler(7, "D", raw_ms), Table.new([row("D", "1x", allowance_ms)]))
+}
+
+test "the crew's own allowance is taken off, and a negative one adds time" {
+  handicaps = regatta_table()
+  crew = sculler(1, "D", 240_000)
+  expect adjusted_hundredths(crew, handicaps) == 226_80
+  expect adjusted_hundredths(Crew { ..crew, boat_class: "2x" }, handicaps) == 228_60
+  expect adjusted_hundredths(Crew { ..crew, category: "A", boat_class: "8+" }, handicaps) == 270_00
+}
+
+test "halves go up, from an even hundredth and from an odd one" {
+  expect adjust(each(239_995..=240_004), 0) == 240_00
+  expect adjust(each(240_005..=240_014), 0) == 240_01
+  expect adjust(240_015, 0) == 240_02
+}
+
+test "a time is rounded once, after the allowance is taken off" {
+  expect adjust(240_005, 4) == 240_00
+  expect adjust(240_004, -1) == 240_01
+  expect adjust(240_010, 5) == 240_01
+}
+
+test "the smallest and largest times are exact" {
+  expect adjust(1, 0) == 0
+  expect adjust(Int.max_value(), 0) == 922_337_203_685_477_581
+  expect adjust(Int.max_value(), Int.min_value()) == 1_844_674_407_370_955_162
+}
+
+test "a raw time of zero or less is refused, even if the handicap would make it positive" {
+  expect adjust(each(0, -1, Int.min_value()), each(0, -30_000)) fails InvalidCrew {
+    bow: 7,
+    problem: :raw_time_not_positive,
+  }
+}
+
+test "a crew that isn't in the table is refused" {
+  expect adjusted_hundredths(sculler(7, "Z", 240_000), regatta_table()) fails InvalidCrew {
+    bow: 7,
+    problem: :no_handicap,
+  }
+}
+
+test "a handicap that takes away all of the time is refused" {
+  expect adjust(240, each(240, 13_200, Int.max_value())) fails InvalidCrew {
+    bow: 7,
+    problem: :adjusted_time_not_positive,
+  }
+}
+
+test "a refusal's message names the crew and the problem" {
+  expect Problem.all.map(problem => "{InvalidCrew { bow: 7, problem }}") == [
+    "bow 7 has a raw time of zero or less",
+    "bow 7 has a category and class that aren't in the handicap table",
+    "bow 7 has a handicap that takes away all of its time",
+  ]
+}
