@@ -103,3 +103,65 @@ test "a refusal's message names the crew and the problem" {
     "bow 7 has a handicap that takes away all of its time",
   ]
 }
+
+// Returns each line of the ranking as its place, bow number and time.
+fn lines(crews: [Crew]) -> List<(Int, Int, Int)> {
+  rank(crews, regatta_table()).map(line => (line.place, line.crew.bow, line.adjusted_hundredths))
+}
+
+test "no crews make an empty ranking, and a lone crew wins" {
+  expect lines([]) == []
+  crew = sculler(3, "D", 240_000)
+  expect rank([crew], regatta_table()) == [Standing { place: 1, crew, adjusted_hundredths: 226_80 }]
+}
+
+test "an older crew can win on handicap" {
+  expect lines([sculler(1, "A", 230_000), sculler(2, "D", 240_000)])
+    == [(1, 2, 226_80), (2, 1, 230_00)]
+}
+
+test "equal rounded times share a place in bow order, whichever was faster before rounding" {
+  crews = [
+    sculler(10, "A", 229_995),
+    sculler(4, "A", 230_005),
+    sculler(2, "A", 230_004),
+    sculler(9, "D", 243_200),
+    sculler(5, "A", 229_994),
+  ]
+
+  expect lines(crews)
+    == [(1, 5, 229_99), (2, 2, 230_00), (2, 9, 230_00), (2, 10, 230_00), (5, 4, 230_01)]
+}
+
+test "first and last places can be shared" {
+  crews = [
+    sculler(4, "A", 2_000),
+    sculler(3, "A", 1_000),
+    sculler(2, "A", 2_000),
+    sculler(1, "A", 1_000),
+  ]
+  expect lines(crews) == [(1, 1, 1_00), (1, 3, 1_00), (3, 2, 2_00), (3, 4, 2_00)]
+}
+
+test "a repeated bow number is refused, even if the two crews are the same" {
+  crews = [
+    sculler(1, "A", 230_000),
+    sculler(2, "A", 231_000),
+    sculler(1, "A", each(230_000, 232_000)),
+  ]
+  expect lines(crews) fails DuplicateBow { bow: 1 }
+  expect "{DuplicateBow { bow: 1 }}" == "bow 1 is used by more than one crew"
+}
+
+test "an invalid crew stops the ranking, and the lowest such bow is reported" {
+  expect lines([
+    sculler(3, "A", 0),
+    sculler(1, "A", 230_000),
+    sculler(2, "Z", 230_000),
+  ]) fails InvalidCrew { bow: 2, problem: :no_handicap }
+}
+
+test "the lowest repeated bow is reported, ahead of any invalid crew" {
+  crews = [5, 5, 3, 3].map(bow => sculler(bow, "A", 230_000)) + [sculler(1, "Z", 230_000)]
+  expect lines(crews) fails DuplicateBow { bow: 3 }
+}
