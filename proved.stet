@@ -1,5 +1,9 @@
-// The rules that compare several calls. This file is only here for its proofs.
-import ./handicap { Crew, Table, adjusted_hundredths }
+// The rules as an organizer would put them, many of which compare several calls. This file is only
+// here for its proofs.
+import ./handicap {
+  Crew, Handicap, Standing, Table, adjusted_hundredths, is_listed_before, is_ranking, count_faster,
+  rank,
+}
 
 spec fn same_category_and_class(a: Crew, b: Crew) -> Bool {
   a.category == b.category and a.boat_class == b.boat_class
@@ -11,4 +15,114 @@ pub proof fn faster_is_never_adjusted_slower(faster: Crew, slower: Crew, handica
   claim if adjusted_hundredths(faster, handicaps) returns time {
     time <= adjusted_hundredths(slower, handicaps)
   }
+}
+
+pub proof fn faster_is_never_placed_worse(crews: [Crew], handicaps: Table) {
+  claim if rank(crews, handicaps) returns standings {
+    every a in standings {
+      every b in standings {
+        if same_category_and_class(a.crew, b.crew) and a.crew.raw_ms <= b.crew.raw_ms {
+          a.adjusted_hundredths <= b.adjusted_hundredths and a.place <= b.place
+        }
+      }
+    }
+  }
+}
+
+pub proof fn only_equal_times_share_a_place(crews: [Crew], handicaps: Table) {
+  claim if rank(crews, handicaps) returns standings {
+    every a in standings {
+      every b in standings {
+        (a.place == b.place) == (a.adjusted_hundredths == b.adjusted_hundredths)
+      }
+    }
+  }
+}
+
+pub proof fn nobody_is_dropped_or_repeated(crews: [Crew], handicaps: Table) {
+  claim if rank(crews, handicaps) returns standings {
+    standings.size == crews.size
+      and every crew in crews { standings.map(standing => standing.crew).count_of(crew) == 1 }
+  }
+}
+
+pub proof fn order_of_crews_is_ignored(crews: [Crew], shuffled: [Crew], handicaps: Table) {
+  require is_permutation(crews, shuffled)
+
+  claim if rank(crews, handicaps) returns standings { rank(shuffled, handicaps) == standings }
+
+  if rank(crews, handicaps) returns standings {
+    if rank(shuffled, handicaps) returns others {
+      permutation_transitive(others.map(standing => standing.crew), shuffled, crews)
+      only_one_ranking(standings, others, crews, handicaps)
+    }
+  }
+}
+
+pub proof fn order_of_handicaps_is_ignored(crews: [Crew], rows: [Handicap], shuffled: [Handicap]) {
+  require is_permutation(rows, shuffled)
+
+  claim if Table.new(rows) returns handicaps {
+    if rank(crews, handicaps) returns standings { rank(crews, Table.new(shuffled)) == standings }
+  }
+
+  permutation_has_same_items(rows, shuffled)
+  if Table.new(rows) returns handicaps {
+    prove Table.new(shuffled) succeeds
+    if Table.new(shuffled) returns reordered {
+      prove agree(handicaps, reordered)
+      same_allowances_rank_alike(crews, handicaps, reordered)
+    }
+  }
+}
+
+spec fn agree(a: Table, b: Table) -> Bool {
+  every category: Text, boat_class: Text {
+    a.allowance_ms(category, boat_class) == b.allowance_ms(category, boat_class)
+  }
+}
+
+proof fn same_allowances_rank_alike(crews: [Crew], a: Table, b: Table) {
+  require agree(a, b)
+
+  claim if rank(crews, a) returns standings { rank(crews, b) == standings }
+
+  if rank(crews, a) returns standings {
+    if rank(crews, b) returns others { only_one_ranking(standings, others, crews, a) }
+  }
+}
+
+// The rules leave no choice, so any two lists that follow them are the same.
+proof fn only_one_ranking(a: [Standing], b: [Standing], crews: [Crew], handicaps: Table) {
+  require is_ranking(a, crews, handicaps), is_ranking(b, crews, handicaps)
+
+  claim identical(a, b)
+
+  crews_a = a.map(standing => standing.crew)
+  crews_b = b.map(standing => standing.crew)
+  prove every standing in a {
+    standing.adjusted_hundredths == time_of(standing.crew, handicaps)
+  }
+
+  prove every standing in b {
+    standing.adjusted_hundredths == time_of(standing.crew, handicaps)
+  }
+
+  permutation_transitive(crews_a, crews, crews_b)
+  permutation_sorted(crews_a, crews_b, (x, y) => is_ahead(x, y, handicaps))
+  prove every at in 0..a.size { a[at].crew == b[at].crew }
+  prove identical(
+    a.map(standing => standing.adjusted_hundredths),
+    b.map(standing => standing.adjusted_hundredths),
+  )
+}
+
+spec fn is_ahead(a: Crew, b: Crew, handicaps: Table) -> Bool {
+  (time_of(a, handicaps), a.bow) < (time_of(b, handicaps), b.bow)
+}
+
+// The 0 only gives this a value for every crew. A ranked crew always has an allowance.
+spec fn time_of(crew: Crew, handicaps: Table) -> Int {
+  allowance_ms = handicaps.allowance_ms(crew.category, crew.boat_class) else return 0
+  (crew.raw_ms - allowance_ms + 5).floor_div(10)
 }
