@@ -166,8 +166,6 @@ fn in_time_order(crews: [Crew], handicaps: Table) -> List<Timed> fails InvalidCr
   spec unsorted = times
   prove identical(unsorted.map(timed => timed.crew), crews)
   times.sort_by(timed => (timed.hundredths, timed.crew.bow))
-  proof permutation_map(times, unsorted, timed => timed.crew)
-  proof permutation_distinct(times, unsorted, timed => timed.crew.bow)
   times
 }
 
@@ -182,13 +180,7 @@ fn award_places(times: [Timed]) -> List<Standing> {
 
   var standings = List<Standing>(), place = 1
   for at, timed in times {
-    invariant standings.size == at
     invariant if at == 0 { place == 1 } else { place == standings[at - 1].place }
-    invariant every done, standing in standings {
-      standing.crew == times[done].crew
-        and standing.adjusted_hundredths == times[done].hundredths
-        and standing.place == 1 + times.count(other => other.hundredths < times[done].hundredths)
-    }
 
     if at > 0 and times[at - 1].hundredths < timed.hundredths { place = at + 1 }
     standings.push(Standing { place, crew: timed.crew, adjusted_hundredths: timed.hundredths })

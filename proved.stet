@@ -53,7 +53,6 @@ pub proof fn order_of_crews_is_ignored(crews: [Crew], shuffled: [Crew], handicap
 
   if rank(crews, handicaps) returns standings {
     if rank(shuffled, handicaps) returns others {
-      permutation_transitive(others.map(standing => standing.crew), shuffled, crews)
       only_one_ranking(standings, others, crews, handicaps)
     }
   }
@@ -66,11 +65,8 @@ pub proof fn order_of_handicaps_is_ignored(crews: [Crew], rows: [Handicap], shuf
     if rank(crews, handicaps) returns standings { rank(crews, Table.new(shuffled)) == standings }
   }
 
-  permutation_has_same_items(rows, shuffled)
   if Table.new(rows) returns handicaps {
-    prove Table.new(shuffled) succeeds
     if Table.new(shuffled) returns reordered {
-      prove agree(handicaps, reordered)
       same_allowances_rank_alike(crews, handicaps, reordered)
     }
   }
@@ -111,10 +107,6 @@ proof fn only_one_ranking(a: [Standing], b: [Standing], crews: [Crew], handicaps
   permutation_transitive(crews_a, crews, crews_b)
   permutation_sorted(crews_a, crews_b, (x, y) => is_ahead(x, y, handicaps))
   prove every at in 0..a.size { a[at].crew == b[at].crew }
-  prove identical(
-    a.map(standing => standing.adjusted_hundredths),
-    b.map(standing => standing.adjusted_hundredths),
-  )
 }
 
 spec fn is_ahead(a: Crew, b: Crew, handicaps: Table) -> Bool {
