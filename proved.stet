@@ -1,5 +1,9 @@
 // The rules as an organizer would put them, many of which compare several calls. This file is only
 // here for its proofs.
+
+// handicap.stet doesn't import this file, so its own `must be proved` doesn't reach these claims.
+must be proved
+
 import ./handicap {
   Crew, Handicap, Standing, Table, adjusted_hundredths, is_listed_before, is_ranking, count_faster,
   rank,
