@@ -4,6 +4,7 @@ pub module
 
 must be proved
 must not panic
+must terminate
 
 // One row of a regatta's handicap table. The allowance is taken off a crew's raw time, so a
 // negative one adds time. Categories and classes are the regatta's own labels, compared exactly.
