@@ -18,3 +18,4 @@
 - An adjusted time of 1 to 4 ms is positive, so it's accepted, and rounds to 0.
 - Any Int can be a bow number.
 - Of several faults, `rank` reports the lowest repeated bow number, or else the invalid crew with the lowest bow number. `Table.new` reports the first row that contradicts an earlier one.
+- A crew with both a raw time of zero or less and no row in the table is refused for its raw time.
