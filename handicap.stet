@@ -88,6 +88,7 @@ InvalidCrew is Shown {
 pub fn adjusted_hundredths(crew: Crew, handicaps: Table) -> Int fails InvalidCrew {
   claim succeeds == can_be_adjusted(crew, handicaps)
   claim if succeeds { is_adjusted_time(result, crew, handicaps) }
+  claim if fails invalid { is_refusal_of(invalid, crew, handicaps) }
 
   bow = crew.bow
   if crew.raw_ms <= 0 { fail InvalidCrew { bow, problem: :raw_time_not_positive } }
@@ -106,6 +107,16 @@ pub fn adjusted_hundredths(crew: Crew, handicaps: Table) -> Int fails InvalidCre
 pub spec fn can_be_adjusted(crew: Crew, handicaps: Table) -> Bool {
   allowance_ms = handicaps.allowance_ms(crew.category, crew.boat_class) else return false
   crew.raw_ms > 0 and crew.raw_ms > allowance_ms
+}
+
+// The refusal names this crew, and the first of the problems that it has.
+pub spec fn is_refusal_of(invalid: InvalidCrew, crew: Crew, handicaps: Table) -> Bool {
+  allowance = handicaps.allowance_ms(crew.category, crew.boat_class)
+  invalid.bow == crew.bow and match invalid.problem {
+    :raw_time_not_positive => crew.raw_ms <= 0
+    :no_handicap => crew.raw_ms > 0 and allowance is none
+    :adjusted_time_not_positive => allowance is some(ms) and 0 < crew.raw_ms <= ms
+  }
 }
 
 // The exact time is at most 5 ms below the rounded one, and less than 5 ms above it.
@@ -129,6 +140,10 @@ DuplicateBow is Shown {
 pub fn rank(crews: [Crew], handicaps: Table) -> List<Standing> fails DuplicateBow | InvalidCrew {
   claim succeeds == can_be_ranked(crews, handicaps)
   claim if succeeds { is_ranking(result, crews, handicaps) }
+  claim if fails DuplicateBow(repeat) { is_lowest_repeat(repeat.bow, crews) }
+  claim if fails InvalidCrew(invalid) {
+    crews.all_distinct(crew => crew.bow) and is_lowest_invalid(invalid, crews, handicaps)
+  }
 
   // Working in bow order makes a refusal independent of the input's order too.
   times = in_time_order(in_bow_order(crews), handicaps)
@@ -140,8 +155,10 @@ pub fn rank(crews: [Crew], handicaps: Table) -> List<Standing> fails DuplicateBo
 fn in_bow_order(crews: [Crew]) -> List<Crew> fails DuplicateBow {
   claim succeeds == crews.all_distinct(crew => crew.bow)
   claim if succeeds {
-    is_permutation(result, crews) and result.all_distinct(crew => crew.bow)
+    is_permutation(result, crews) and result.strictly_sorted((a, b) => a.bow < b.bow)
   }
+
+  claim if fails repeat { is_lowest_repeat(repeat.bow, crews) }
 
   by_bow = crews.sorted_by(crew => crew.bow)
   proof permutation_distinct(by_bow, crews, crew => crew.bow)
@@ -155,13 +172,15 @@ fn in_bow_order(crews: [Crew]) -> List<Crew> fails DuplicateBow {
 type Timed { crew: Crew, hundredths: Int }
 
 fn in_time_order(crews: [Crew], handicaps: Table) -> List<Timed> fails InvalidCrew {
-  proved require crews.all_distinct(crew => crew.bow)
+  proved require crews.strictly_sorted((a, b) => a.bow < b.bow)
   claim succeeds == every crew in crews { can_be_adjusted(crew, handicaps) }
   claim if succeeds {
     is_permutation(result.map(timed => timed.crew), crews)
       and result.strictly_sorted((a, b) => (a.hundredths, a.crew.bow) < (b.hundredths, b.crew.bow))
       and every timed in result { is_adjusted_time(timed.hundredths, timed.crew, handicaps) }
   }
+
+  claim if fails invalid { is_lowest_invalid(invalid, crews, handicaps) }
 
   var times = crews.map(crew => Timed { crew, hundredths: adjusted_hundredths(crew, handicaps) })
   spec unsorted = times
@@ -192,6 +211,22 @@ fn award_places(times: [Timed]) -> List<Standing> {
 
 pub spec fn can_be_ranked(crews: [Crew], handicaps: Table) -> Bool {
   crews.all_distinct(crew => crew.bow) and every crew in crews { can_be_adjusted(crew, handicaps) }
+}
+
+// Several crews have this bow number, and no lower one is shared.
+pub spec fn is_lowest_repeat(bow: Int, crews: [Crew]) -> Bool {
+  count_with_bow(crews, bow) > 1 and every crew in crews {
+    if crew.bow < bow { count_with_bow(crews, crew.bow) == 1 }
+  }
+}
+
+pub spec fn count_with_bow(crews: [Crew], bow: Int) -> Int { crews.count(crew => crew.bow == bow) }
+
+// The refusal is true of one of the crews, and every crew with a lower bow number is valid.
+pub spec fn is_lowest_invalid(invalid: InvalidCrew, crews: [Crew], handicaps: Table) -> Bool {
+  any crew in crews { is_refusal_of(invalid, crew, handicaps) } and every crew in crews {
+    if crew.bow < invalid.bow { can_be_adjusted(crew, handicaps) }
+  }
 }
 
 // Every crew is listed exactly once, in order, with its own adjusted time and the place it earned.
