@@ -54,6 +54,9 @@ pub proof fn order_of_crews_is_ignored(crews: [Crew], shuffled: [Crew], handicap
   require is_permutation(crews, shuffled)
 
   claim if rank(crews, handicaps) returns standings { rank(shuffled, handicaps) == standings }
+  claim if rank(crews, handicaps) fails refusal {
+    rank(shuffled, handicaps) fails other and other == refusal
+  }
 
   if rank(crews, handicaps) returns standings {
     if rank(shuffled, handicaps) returns others {
@@ -68,6 +71,15 @@ pub proof fn order_of_handicaps_is_ignored(crews: [Crew], rows: [Handicap], shuf
   claim if Table.new(rows) returns handicaps {
     if rank(crews, handicaps) returns standings { rank(crews, Table.new(shuffled)) == standings }
   }
+
+  claim if Table.new(rows) returns handicaps {
+    if rank(crews, handicaps) fails refusal {
+      rank(crews, Table.new(shuffled)) fails other and other == refusal
+    }
+  }
+
+  // Of several conflicts, the one that's named does depend on the order.
+  claim (Table.new(rows) succeeds) == (Table.new(shuffled) succeeds)
 
   if Table.new(rows) returns handicaps {
     if Table.new(shuffled) returns reordered {
