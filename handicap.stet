@@ -43,10 +43,29 @@ pub fn Table.new(rows: [Handicap]) -> Table fails ConflictingHandicaps {
     }
   }
 
+  claim if fails named {
+    any at, row in rows {
+      row.category == named.category
+        and row.boat_class == named.boat_class
+        and is_first_contradiction(at, rows)
+    }
+  }
+
   var allowances = Map<(Text, Text), Int>()
-  for row in rows {
+  for at, row in rows {
+    invariant every done in rows[..at] {
+      allowances.get((done.category, done.boat_class)) == done.allowance_ms
+    }
+
+    invariant every key, allowance_ms in allowances {
+      any done in rows[..at] {
+        (done.category, done.boat_class) == key and done.allowance_ms == allowance_ms
+      }
+    }
+
     key = (row.category, row.boat_class)
     if allowances.get(key) is some(earlier) and earlier != row.allowance_ms {
+      prove is_first_contradiction(at, rows)
       fail ConflictingHandicaps { category: row.category, boat_class: row.boat_class }
     }
 
@@ -63,6 +82,15 @@ pub fn Table.allowance_ms(self, category: Str, boat_class: Str) -> Int? {
 
 pub spec fn conflict(a: Handicap, b: Handicap) -> Bool {
   a.category == b.category and a.boat_class == b.boat_class and a.allowance_ms != b.allowance_ms
+}
+
+// This row conflicts with an earlier one, and the earlier ones all agree.
+pub spec fn is_first_contradiction(at: Int, rows: [Handicap]) -> Bool {
+  0 <= at < rows.size
+    and any earlier in rows[..at] { conflict(earlier, rows[at]) }
+    and every a in rows[..at] {
+      every b in rows[..at] { not conflict(a, b) }
+    }
 }
 
 // A crew that finished, and the time that it took over the course.
