@@ -50,6 +50,57 @@ pub proof fn nobody_is_dropped_or_repeated(crews: [Crew], handicaps: Table) {
   }
 }
 
+// The next three start from the organizer's rows, and use none of handicap.stet's own terms. So a
+// slip in `Table.allowance_ms`, or in a spec function there, can't change what they say.
+spec fn is_row_for(row: Handicap, crew: Crew) -> Bool {
+  row.category == crew.category and row.boat_class == crew.boat_class
+}
+
+pub proof fn each_time_comes_from_the_crews_own_row(crews: [Crew], rows: [Handicap]) {
+  claim if Table.new(rows) returns handicaps and rank(crews, handicaps) returns standings {
+    every standing in standings {
+      any row in rows {
+        is_row_for(row, standing.crew)
+          and standing.crew.raw_ms > max(0, row.allowance_ms)
+          and -5 <= standing.crew.raw_ms - row.allowance_ms - 10 * standing.adjusted_hundredths < 5
+      }
+    }
+  }
+}
+
+// This holds across categories and classes, and however the rounding falls.
+pub proof fn nobody_loses_to_a_crew_that_they_beat(
+  crews: [Crew],
+  rows: [Handicap],
+  a_row: Handicap,
+  b_row: Handicap,
+) {
+  require rows.has(a_row), rows.has(b_row)
+
+  claim if Table.new(rows) returns handicaps and rank(crews, handicaps) returns standings {
+    every a in standings {
+      every b in standings {
+        if is_row_for(a_row, a.crew) and is_row_for(b_row, b.crew) {
+          lead_ms = (b.crew.raw_ms - b_row.allowance_ms) - (a.crew.raw_ms - a_row.allowance_ms)
+          (lead_ms < 0 or a.place <= b.place) and (lead_ms < 10 or a.place < b.place)
+        }
+      }
+    }
+  }
+}
+
+pub proof fn a_valid_race_is_never_refused(crews: [Crew], rows: [Handicap]) {
+  require rows.all_distinct(row => (row.category, row.boat_class))
+  require crews.all_distinct(crew => crew.bow)
+  require every crew in crews {
+    any row in rows {
+      is_row_for(row, crew) and crew.raw_ms > max(0, row.allowance_ms)
+    }
+  }
+
+  claim rank(crews, Table.new(rows)).size == crews.size
+}
+
 pub proof fn order_of_crews_is_ignored(crews: [Crew], shuffled: [Crew], handicaps: Table) {
   require is_permutation(crews, shuffled)
 
