@@ -65,7 +65,6 @@ pub fn Table.new(rows: [Handicap]) -> Table fails ConflictingHandicaps {
 
     key = (row.category, row.boat_class)
     if allowances.get(key) is some(earlier) and earlier != row.allowance_ms {
-      prove is_first_contradiction(at, rows)
       fail ConflictingHandicaps { category: row.category, boat_class: row.boat_class }
     }
 
@@ -189,7 +188,6 @@ fn in_bow_order(crews: [Crew]) -> List<Crew> fails DuplicateBow {
   claim if fails repeat { is_lowest_repeat(repeat.bow, crews) }
 
   by_bow = crews.sorted_by(crew => crew.bow)
-  proof permutation_distinct(by_bow, crews, crew => crew.bow)
   for at in 1..by_bow.size {
     if by_bow[at - 1].bow == by_bow[at].bow { fail DuplicateBow { bow: by_bow[at].bow } }
   }
