@@ -10,9 +10,9 @@
 1. In one category and class, a crew that rowed faster never gets a slower adjusted time, or a worse place.
 2. An adjusted time is the raw time less the crew's own handicap, rounded exactly to hundredths, with halves going up.
 3. Crews with equal rounded times share a place, and are listed by bow number. A crew's place is one more than the number of crews with a faster rounded time.
-4. The ranking is the same whenever it's worked out, in whatever order the crews and the handicaps are given.
+4. The ranking is the same whenever it's worked out, in whatever order the crews and the handicaps are given. So is a refusal from `rank`.
 5. Every crew appears exactly once in the ranking.
-6. Bad data is refused, and never ranked on a guess.
+6. Bad data is refused, and never ranked on a guess. A refusal names a real fault, and a valid race is never refused.
 
 ## Other rules
 - An adjusted time of 1 to 4 ms is positive, so it's accepted, and rounds to 0.

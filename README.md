@@ -49,14 +49,31 @@ A handicap is an allowance in milliseconds that's taken off the raw time, and a 
 One bad crew stops the whole ranking, and the failure gives its bow number.
 
 ## What's proved
-These hold for every input. The claims are in handicap.stet and proved.stet.
+These hold for every input. The claims are in handicap.stet and proved.stet, and `stet prove` refuses a claim in either that's only tested.
 - An adjusted time is the raw time less the allowance in the row for the crew's category and class, rounded exactly to hundredths, with halves going up.
 - In one category and class, a crew with a faster raw time never gets a slower adjusted time, or a worse place.
+- Across categories and classes, a crew that's ahead on handicap before rounding never gets a worse place, and one that's ahead by 10 ms or more gets a better one.
 - Crews are listed by rounded time and then by bow number, and share a place exactly when their rounded times are equal. A place is one more than the number of faster crews, as in 1, 2, 2, 4.
 - Every crew appears exactly once in the ranking, and nobody else does.
-- Reordering the crews or the table's rows doesn't change the ranking.
-- Each call fails in just the cases listed above.
+- Each call fails in just the cases listed above, so a valid race is never refused.
+- A refusal names a real fault. `rank` names the lowest repeated bow number, or else the invalid crew with the lowest bow number and a problem that it has. `Table.new` names the category and class of the first row that contradicts an earlier one.
+- Reordering the crews or the table's rows doesn't change the ranking, or the failure that `rank` gives. Nor does it change whether `Table.new` refuses the rows.
+- Every call ends, and none panics or overflows.
+
+### Where the proofs stop
+- If a table has conflicts in several categories or classes, the one that's named depends on the order of its rows.
+- They take the raw times and the table as given, and can't tell that a plausible one was mistyped.
+- They assume that memory doesn't run out, and rely on the claims of Stet's standard library, which are proved separately.
+- They say nothing about how long a call takes.
 
 ## What's only tested
-- Which failure is reported, what it names, and its message.
-- The demo.
+- The wording of the failures' messages.
+- That a field of 50,000 crews is ranked within a test's time limit.
+- The demo, and the example above, which test/readme.sh runs in a fresh project.
+
+tests/model.tests also compares rankings and refusals with a slow model that shares no logic with the package. No rule above depends on a check of the answer at run time.
+
+To run every check:
+
+    stet prove --thorough
+    stet test --thorough --scripts
