@@ -5,7 +5,8 @@ set -eu
 
 copy=$(mktemp -d)
 trap 'rm -rf "$copy"' EXIT
-cp -R ./*.stet proofs "$copy"
+cp ./*.stet "$copy"
+if [ -d proofs ]; then cp -R proofs "$copy"; fi
 
 for module in *.stet; do
   if [ "$module" = package.stet ]; then continue; fi
