@@ -68,7 +68,7 @@ These hold for every input. The claims are in handicap.stet and proved.stet, and
 
 ## What's only tested
 - The wording of the failures' messages.
-- That a field of 50,000 crews is ranked within a test's time limit.
+- That a field of 500,000 crews is ranked within a test's time limit.
 - The demo, and the example above, which test/readme.sh runs in a fresh project.
 
 tests/model.tests also compares rankings and refusals with a slow model that shares no logic with the package. No rule above depends on a check of the answer at run time.

@@ -195,12 +195,13 @@ test "every table of four rows, with repeats and conflicts in each order, agrees
 }
 
 test "a field far larger than any regatta's is ranked, with ten crews in each tie" {
-  size = 50_000
+  // At this size, comparing each crew with every other one runs past a test's limit.
+  size = 500_000
   var crews = List.filled_by(size, at => Crew {
     bow: at,
     category: "A",
     boat_class: "1x",
-    raw_ms: 240_004 - at,
+    raw_ms: 1_000_004 - at,
   })
 
   var rng = random.new(1)
