@@ -6,12 +6,103 @@ must be proved
 must not panic
 must terminate
 
-// One row of a regatta's handicap table. The allowance is taken off a crew's raw time, so a
-// negative one adds time. Categories and classes are the regatta's own labels, compared exactly.
+// Which crews a row is for. Categories and classes are the regatta's own labels, compared exactly.
+// A pair is a category and then a class.
+pub type Scope = pair(Text, Text) | category(Text) | boat_class(Text)
+
+Scope is Shown {
+  fn text(self) -> Text {
+    match self {
+      :pair(category, boat_class) => "category {category}, class {boat_class}"
+      :category(category) => "category {category}"
+      :boat_class(boat_class) => "class {boat_class}"
+    }
+  }
+}
+
+const million = 1_000_000
+
+// One row of a table, as a regatta publishes it. A crew's raw time is multiplied by the factor, so
+// 923_500 means 92.35% of it. The allowances are then taken off, so a negative one adds time.
+pub data Row {
+  scope: Scope,
+  factor_millionths: Int = million,
+  allowance_ms_per_1000m: Int = 0,
+  allowance_ms: Int = 0,
+}
+
+// A row for a pair that has only a fixed allowance, which is all that `Table.new` takes.
 pub data Handicap { category: Text, boat_class: Text, allowance_ms: Int }
 
-// A regatta's handicaps, with at most one allowance for each category and class.
-pub type Table { allowances: Map<(Text, Text), Int> }
+type Factor = Int where 100_000 <= it <= 2_000_000
+type Per1000m = Int where -1_000_000 <= it <= 1_000_000
+type Length = Int where 1 <= it <= 1_000_000
+
+// A row's numbers, once they've been checked.
+type Parts { factor: Factor = million, ms_per_1000m: Per1000m = 0, fixed_ms: Int = 0 }
+
+// A regatta's handicaps, with at most one row for each scope, and the length of its course.
+pub type Table { parts: Map<Scope, Parts>, length: Length? }
+  claim if @length is none {
+    every _, parts in @parts { parts.ms_per_1000m == 0 }
+  }
+
+pub data InvalidLength { length_m: Int }
+
+InvalidLength is Shown {
+  fn text(self) -> Text { "a course of {@length_m} m isn't from 1 to 1,000,000 m long" }
+}
+
+// Why a row is refused. If it has several of these faults, the first is named.
+pub type Fault = factor_out_of_range | per_1000m_out_of_range | needs_length | conflict
+
+pub data InvalidRow { scope: Scope, fault: Fault }
+
+InvalidRow is Shown {
+  fn text(self) -> Text {
+    match @fault {
+      :factor_out_of_range =>
+        "{@scope} has a factor that isn't from 100,000 to 2,000,000 millionths"
+      :per_1000m_out_of_range =>
+        "{@scope} has an allowance per 1000 m that isn't from -1,000,000 to 1,000,000 ms"
+      :needs_length => "{@scope} has an allowance per 1000 m, but the course's length wasn't given"
+      :conflict => "{@scope} has two different handicaps"
+    }
+  }
+}
+
+// Builds a table from its rows, in any order, and the course's length in meters. A row may be
+// repeated. A bad length is refused, and otherwise the first faulty row.
+pub fn Table.from_rows(rows: [Row], length_m: Int? = none) -> Table
+    fails InvalidLength | InvalidRow {
+  var length: Length? = none
+  if length_m is some(meters) {
+    length = Length.of(meters) else fail InvalidLength { length_m: meters }
+  }
+
+  var parts = Map<Scope, Parts>()
+  for row in rows {
+    checked = checked_parts(row, length)
+    if parts.get(row.scope) is some(earlier) and earlier != checked {
+      fail InvalidRow { scope: row.scope, fault: :conflict }
+    }
+
+    parts[row.scope] = checked
+  }
+
+  Table { parts, length }
+}
+
+fn checked_parts(row: Row, length: Length?) -> Parts fails InvalidRow {
+  scope = row.scope
+  factor = Factor.of(row.factor_millionths)
+    else fail InvalidRow { scope, fault: :factor_out_of_range }
+  ms_per_1000m = Per1000m.of(row.allowance_ms_per_1000m)
+    else fail InvalidRow { scope, fault: :per_1000m_out_of_range }
+
+  if ms_per_1000m != 0 and length is none { fail InvalidRow { scope, fault: :needs_length } }
+  Parts { factor, ms_per_1000m, fixed_ms: row.allowance_ms }
+}
 
 // Two rows give different allowances to the same category and class.
 pub data ConflictingHandicaps { category: Text, boat_class: Text }
@@ -22,7 +113,7 @@ ConflictingHandicaps is Shown {
   }
 }
 
-// Builds a table from its rows, in any order. A row may be repeated. Rows that conflict are
+// Builds a table of fixed allowances, in any order. A row may be repeated. Rows that conflict are
 // refused, since choosing one would make the ranking depend on their order.
 pub fn Table.new(rows: [Handicap]) -> Table fails ConflictingHandicaps {
   claim fails == any a in rows {
@@ -51,32 +142,34 @@ pub fn Table.new(rows: [Handicap]) -> Table fails ConflictingHandicaps {
     }
   }
 
-  var allowances = Map<(Text, Text), Int>()
+  var parts = Map<Scope, Parts>()
   for at, row in rows {
     invariant every done in rows[..at] {
-      allowances.get((done.category, done.boat_class)) == done.allowance_ms
+      parts.get(:pair(done.category, done.boat_class)) == Parts { fixed_ms: done.allowance_ms }
     }
 
-    invariant every key, allowance_ms in allowances {
+    invariant every scope, kept in parts {
       any done in rows[..at] {
-        (done.category, done.boat_class) == key and done.allowance_ms == allowance_ms
+        scope == :pair(done.category, done.boat_class)
+          and kept == Parts { fixed_ms: done.allowance_ms }
       }
     }
 
-    key = (row.category, row.boat_class)
-    if allowances.get(key) is some(earlier) and earlier != row.allowance_ms {
+    scope = Scope.pair(row.category, row.boat_class)
+    if parts.get(scope) is some(earlier) and earlier.fixed_ms != row.allowance_ms {
       fail ConflictingHandicaps { category: row.category, boat_class: row.boat_class }
     }
 
-    allowances[key] = row.allowance_ms
+    parts[scope] = Parts { fixed_ms: row.allowance_ms }
   }
 
-  Table { allowances }
+  Table { parts, length: none }
 }
 
-// Returns none if the table has no row for this category and class.
+// Returns none unless this pair has its own row, and a fixed allowance is the whole of it.
 pub fn Table.allowance_ms(self, category: Str, boat_class: Str) -> Int? {
-  @allowances.get((category, boat_class))
+  own = try @parts.get(:pair(category, boat_class))
+  if own.factor == million and own.ms_per_1000m == 0 { own.fixed_ms } else { none }
 }
 
 pub spec fn conflict(a: Handicap, b: Handicap) -> Bool {

@@ -165,3 +165,124 @@ test "the lowest repeated bow is reported, ahead of any invalid crew" {
   crews = [5, 5, 3, 3].map(bow => sculler(bow, "A", 230_000)) + [sculler(1, "Z", 230_000)]
   expect lines(crews) fails DuplicateBow { bow: 3 }
 }
+
+fn factor(scope: Scope, factor_millionths: Int) -> Row { Row { scope, factor_millionths } }
+
+fn per_1000m(scope: Scope, allowance_ms_per_1000m: Int) -> Row {
+  Row { scope, allowance_ms_per_1000m }
+}
+
+fn any_scope() -> Scope {
+  each(Scope.pair("D", "1x"), :category("D"), :boat_class("1x"))
+}
+
+test "a length is from 1 to 1,000,000 m, and is checked before any row" {
+  expect Table.from_rows([], each(1, 1_000_000)) succeeds
+  length_m = each(0, -1, 1_000_001, Int.min_value(), Int.max_value())
+  expect Table.from_rows([factor(:category("D"), 0)], length_m) fails InvalidLength(bad)
+    and bad.length_m == length_m
+}
+
+test "a factor is from 100,000 to 2,000,000" {
+  scope = any_scope()
+  expect Table.from_rows([factor(scope, each(100_000, 2_000_000))]) succeeds
+  expect Table.from_rows([factor(scope, each(99_999, 2_000_001, 0, -923_500))]) fails InvalidRow(
+    bad
+  ) and bad == InvalidRow { scope, fault: :factor_out_of_range }
+}
+
+test "an allowance per 1000 m is from -1,000,000 to 1,000,000" {
+  scope = any_scope()
+  expect Table.from_rows([per_1000m(scope, each(-1_000_000, 1_000_000))], 1_000) succeeds
+  expect Table.from_rows([per_1000m(scope, each(-1_000_001, 1_000_001))], 1_000) fails InvalidRow(
+    bad
+  ) and bad == InvalidRow { scope, fault: :per_1000m_out_of_range }
+}
+
+test "an allowance per 1000 m needs a length, unless it's 0" {
+  expect Table.from_rows([per_1000m(:pair("D", "1x"), 0)]) succeeds
+  rows = [per_1000m(:pair("D", "1x"), each(13_250, -1))]
+  expect Table.from_rows(rows) fails InvalidRow { scope: :pair("D", "1x"), fault: :needs_length }
+  expect Table.from_rows(rows, 0) fails InvalidLength { length_m: 0 }
+}
+
+test "a row with several faults is refused for the first of them" {
+  first = Row { scope: :category("D") }
+  worst = Row { ..first, factor_millionths: 0, allowance_ms_per_1000m: 1_000_001 }
+  expect Table.from_rows([first, worst]) fails InvalidRow { fault: :factor_out_of_range, .. }
+  expect Table.from_rows([first, per_1000m(first.scope, 1_000_001)]) fails InvalidRow {
+    fault: :per_1000m_out_of_range,
+    ..,
+  }
+
+  expect Table.from_rows([first, per_1000m(first.scope, 1)]) fails InvalidRow {
+    fault: :needs_length,
+    ..,
+  }
+}
+
+test "rows for one scope conflict if any part differs, and a part left out equals its default" {
+  first = Row { scope: any_scope() }
+  same = Row { ..first, factor_millionths: 1_000_000, allowance_ms_per_1000m: 0, allowance_ms: 0 }
+  expect Table.from_rows([first, same]) succeeds
+
+  other = each(factor(first.scope, 1_000_001), per_1000m(first.scope, 1), Row {
+    ..first,
+    allowance_ms: 1,
+  })
+
+  expect Table.from_rows([first, other], 1_000) fails InvalidRow(bad)
+    and bad == InvalidRow { scope: first.scope, fault: :conflict }
+}
+
+test "the first faulty row is named, and a category and a class with one label are unrelated" {
+  valid = [
+    factor(:category("D"), 923_500),
+    Row { scope: :category("D"), factor_millionths: 923_500, allowance_ms: 0 },
+    factor(:boat_class("D"), 2_000_000),
+  ]
+
+  mistyped = factor(:boat_class("8+"), 92_350)
+  differing = factor(:category("D"), 923_501)
+  expect Table.from_rows(valid) succeeds
+  expect Table.from_rows(valid + [mistyped, differing]) fails InvalidRow {
+    scope: :boat_class("8+"),
+    fault: :factor_out_of_range,
+  }
+
+  expect Table.from_rows(valid + [differing]) fails InvalidRow {
+    scope: :category("D"),
+    fault: :conflict,
+  }
+
+  expect Table.from_rows(valid + [differing, mistyped]) fails InvalidRow {
+    scope: :category("D"),
+    fault: :conflict,
+  }
+}
+
+test "a table's refusal says what's wrong, and which pair, category or class the row is for" {
+  expect "{InvalidLength { length_m: 0 }}" == "a course of 0 m isn't from 1 to 1,000,000 m long"
+  expect Fault.all.map(fault => "{InvalidRow { scope: :category("D"), fault }}") == [
+    "category D has a factor that isn't from 100,000 to 2,000,000 millionths",
+    "category D has an allowance per 1000 m that isn't from -1,000,000 to 1,000,000 ms",
+    "category D has an allowance per 1000 m, but the course's length wasn't given",
+    "category D has two different handicaps",
+  ]
+
+  expect "{Scope.boat_class("8+")}" == "class 8+"
+  expect "{Scope.pair("D", "1x")}" == "category D, class 1x"
+}
+
+test "looking up an allowance never gives a part of a handicap" {
+  own = Row { scope: :pair("D", "1x"), allowance_ms: 10_000 }
+  expect Table.from_rows([own], 2_000).allowance_ms("D", "1x") == 10_000
+
+  rows: List<Row> = each(
+    [Row { ..own, factor_millionths: 999_999 }],
+    [Row { ..own, allowance_ms_per_1000m: 1 }],
+    [Row { ..own, scope: :category("D") }, Row { scope: :boat_class("1x") }],
+  )
+
+  expect Table.from_rows(rows, 2_000).allowance_ms("D", "1x") is none
+}
