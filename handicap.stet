@@ -172,6 +172,28 @@ pub fn Table.allowance_ms(self, category: Str, boat_class: Str) -> Int? {
   if own.factor == million and own.ms_per_1000m == 0 { own.fixed_ms } else { none }
 }
 
+// The course's length in meters, if the table was given one.
+pub fn Table.length_m(self) -> Int? { @length }
+
+// Returns the pair's own row, or else the category's row and then the class's. The list is empty if
+// a crew of this category and class has no handicap.
+pub fn Table.rows_for(self, category: Str, boat_class: Str) -> List<Row> {
+  if @row(:pair(category, boat_class)) is some(own) { return [own] }
+  for_category = @row(:category(category)) else return []
+  for_class = @row(:boat_class(boat_class)) else return []
+  [for_category, for_class]
+}
+
+fn Table.row(self, scope: Scope) -> Row? {
+  parts = try @parts.get(scope)
+  Row {
+    scope,
+    factor_millionths: parts.factor,
+    allowance_ms_per_1000m: parts.ms_per_1000m,
+    allowance_ms: parts.fixed_ms,
+  }
+}
+
 pub spec fn conflict(a: Handicap, b: Handicap) -> Bool {
   a.category == b.category and a.boat_class == b.boat_class and a.allowance_ms != b.allowance_ms
 }

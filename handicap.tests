@@ -286,3 +286,45 @@ test "looking up an allowance never gives a part of a handicap" {
 
   expect Table.from_rows(rows, 2_000).allowance_ms("D", "1x") is none
 }
+
+const two_lists: List<Row> = [
+  Row { scope: :category("A") },
+  Row { scope: :category("D"), factor_millionths: 923_500 },
+  Row { scope: :boat_class("1x") },
+  Row { scope: :boat_class("4x"), factor_millionths: 1_187_300 },
+]
+
+const own_row = Row { scope: :pair("D", "4x"), allowance_ms: 10_000 }
+
+test "a table gives back its length, if it has one" {
+  expect Table.from_rows([], 5_000).length_m() == 5_000
+  expect Table.from_rows(two_lists).length_m() is none
+  expect regatta_table().length_m() is none
+}
+
+test "reading back gives the category's row and then the class's" {
+  handicaps = Table.from_rows(each(two_lists, two_lists.reversed()))
+  expect handicaps.rows_for("D", "4x") == [two_lists[1], two_lists[3]]
+  expect handicaps.allowance_ms("D", "4x") is none
+}
+
+test "reading back gives a pair's own row alone" {
+  handicaps = Table.from_rows(two_lists + [own_row])
+  expect handicaps.rows_for("D", "4x") == [own_row]
+  expect handicaps.allowance_ms("D", "4x") == 10_000
+  expect regatta_table().rows_for("D", "1x")
+    == [Row { scope: :pair("D", "1x"), allowance_ms: 13_200 }]
+}
+
+test "no row applies unless both the category and the class have one" {
+  (category, boat_class) = each(("D", "2x"), ("Z", "1x"), ("1x", "D"), ("D", ""), ("", "1x"))
+  expect Table.from_rows(two_lists).rows_for(category, boat_class) == []
+}
+
+test "the empty label is an ordinary one" {
+  rows = [per_1000m(:pair("D", ""), 1), per_1000m(:category(""), 2), per_1000m(:boat_class(""), 3)]
+  handicaps = Table.from_rows(rows, 1_000)
+  expect handicaps.rows_for("D", "") == [rows[0]]
+  expect handicaps.rows_for("", "") == [rows[1], rows[2]]
+  expect handicaps.rows_for(each("D", ""), "1x") == []
+}
