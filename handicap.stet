@@ -226,7 +226,11 @@ InvalidCrew is Shown {
   }
 }
 
-// Returns the crew's raw time less its allowance, in hundredths of a second, with halves going up.
+// A time is worked out in trillionths of a millisecond, where two factors leave no remainder.
+const units_per_ms = million * million
+
+// Returns the crew's raw time multiplied by each factor that applies, less each allowance that
+// applies. That's rounded once, to hundredths of a second, with halves going up.
 pub fn adjusted_hundredths(crew: Crew, handicaps: Table) -> Int fails InvalidCrew {
   claim succeeds == can_be_adjusted(crew, handicaps)
   claim if succeeds { is_adjusted_time(result, crew, handicaps) }
@@ -234,16 +238,27 @@ pub fn adjusted_hundredths(crew: Crew, handicaps: Table) -> Int fails InvalidCre
 
   bow = crew.bow
   if crew.raw_ms <= 0 { fail InvalidCrew { bow, problem: :raw_time_not_positive } }
-  allowance_ms = handicaps.allowance_ms(crew.category, crew.boat_class)
+  (a, b) = handicaps.parts_for(crew.category, crew.boat_class)
     else fail InvalidCrew { bow, problem: :no_handicap }
 
-  // The difference of two Ints may not fit in one, but a tenth of it does.
-  adjusted_ms = i128(crew.raw_ms) - allowance_ms
-  if adjusted_ms <= 0 {
+  // This takes up to 106 bits, but the hundredths always fit in an Int.
+  var exact =
+    i128(crew.raw_ms) * a.factor * b.factor - (i128(a.fixed_ms) + b.fixed_ms) * units_per_ms
+  if handicaps.length is some(meters) {
+    exact -= i128(a.ms_per_1000m + b.ms_per_1000m) * meters * (units_per_ms / 1_000)
+  }
+
+  if exact <= 0 {
     fail InvalidCrew { bow, problem: :adjusted_time_not_positive }
   }
 
-  Int((adjusted_ms + 5) / 10)
+  Int((exact + 5 * units_per_ms) / (10 * units_per_ms))
+}
+
+// The numbers of the rows that `rows_for` gives. A pair's own row comes with parts that do nothing.
+fn Table.parts_for(self, category: Str, boat_class: Str) -> (Parts, Parts)? {
+  if @parts.get(:pair(category, boat_class)) is some(own) { return (own, Parts {}) }
+  (try @parts.get(:category(category)), try @parts.get(:boat_class(boat_class)))
 }
 
 pub spec fn can_be_adjusted(crew: Crew, handicaps: Table) -> Bool {

@@ -105,9 +105,11 @@ test "a refusal's message names the crew and the problem" {
 }
 
 // Returns each line of the ranking as its place, bow number and time.
-fn lines(crews: [Crew]) -> List<(Int, Int, Int)> {
-  rank(crews, regatta_table()).map(line => (line.place, line.crew.bow, line.adjusted_hundredths))
+fn lines_by(crews: [Crew], handicaps: Table) -> List<(Int, Int, Int)> {
+  rank(crews, handicaps).map(line => (line.place, line.crew.bow, line.adjusted_hundredths))
 }
+
+fn lines(crews: [Crew]) -> List<(Int, Int, Int)> { lines_by(crews, regatta_table()) }
 
 test "no crews make an empty ranking, and a lone crew wins" {
   expect lines([]) == []
@@ -327,4 +329,107 @@ test "the empty label is an ordinary one" {
   expect handicaps.rows_for("D", "") == [rows[0]]
   expect handicaps.rows_for("", "") == [rows[1], rows[2]]
   expect handicaps.rows_for(each("D", ""), "1x") == []
+}
+
+fn quad(bow: Int, category: Str, raw_ms: Int) -> Crew {
+  Crew { bow, category, boat_class: "4x", raw_ms }
+}
+
+test "a factor scales each crew's own time, exactly" {
+  handicaps = Table.from_rows([Row { scope: :pair("A", "1x") }, factor(:pair("D", "1x"), 923_500)])
+  crews = [
+    sculler(1, "D", 1_299_400),
+    sculler(2, "A", 1_200_000),
+    sculler(3, "D", 1_299_399),
+    sculler(4, "D", 1_290_000),
+  ]
+
+  expect lines_by(crews, handicaps)
+    == [(1, 4, 1191_32), (2, 3, 1199_99), (3, 1, 1200_00), (3, 2, 1200_00)]
+}
+
+test "an allowance per 1000 m is scaled exactly to the course" {
+  handicaps = Table.from_rows([per_1000m(:pair("D", "1x"), 13_250)], 4_702)
+  expect lines_by([sculler(1, "D", 1_262_307), sculler(2, "D", 1_262_306)], handicaps)
+    == [(1, 2, 1200_00), (2, 1, 1200_01)]
+}
+
+test "a category's factor and a class's both apply, with no rounding between them" {
+  crews = [quad(1, "D", 1_094_424), sculler(2, "A", 1_200_004), quad(3, "A", 1_010_000)]
+  expect lines_by(crews, Table.from_rows(two_lists))
+    == [(1, 3, 1199_17), (2, 1, 1200_00), (2, 2, 1200_00)]
+}
+
+test "a factor doesn't scale an allowance" {
+  rows = [
+    per_1000m(:category("D"), 13_250),
+    Row { scope: :boat_class("4x"), factor_millionths: 1_187_300, allowance_ms: -2_000 },
+  ]
+
+  expect adjusted_hundredths(quad(1, "D", 1_050_000), Table.from_rows(rows, 5_000)) == 1182_42
+}
+
+test "a pair's own row replaces the two lists, even if it has no parts" {
+  crew = quad(1, "D", 1_094_424)
+  expect lines_by([crew], Table.from_rows(two_lists + [own_row])) == [(1, 1, 1084_42)]
+  expect adjusted_hundredths(crew, Table.from_rows(two_lists + [Row { scope: own_row.scope }]))
+    == 1094_42
+}
+
+test "a crew that's in only one of the two lists has no handicap" {
+  (category, boat_class) = each(("D", "2x"), ("Z", "4x"))
+  crews = [quad(1, "D", 1_094_424), Crew { bow: 2, category, boat_class, raw_ms: 1_100_000 }]
+  expect rank(crews, Table.from_rows(two_lists + [own_row])) fails InvalidCrew {
+    bow: 2,
+    problem: :no_handicap,
+  }
+}
+
+test "a crew is refused by its exact time, and not its rounded one" {
+  handicaps = Table.from_rows([
+    Row { scope: :pair("D", "1x"), factor_millionths: 500_000, allowance_ms: 100_000 },
+  ])
+
+  expect adjusted_hundredths(sculler(7, "D", 200_000), handicaps) fails InvalidCrew {
+    bow: 7,
+    problem: :adjusted_time_not_positive,
+  }
+
+  expect adjusted_hundredths(sculler(7, "D", 200_001), handicaps) == 0
+}
+
+test "a trillionth of a millisecond decides the rounding" {
+  // These make a raw time of 1 ms into 0.999999999999 ms.
+  rows = [
+    Row { ..factor(:category("D"), 999_999), allowance_ms: -4 },
+    factor(:boat_class("1x"), 1_000_001),
+  ]
+  expect adjusted_hundredths(sculler(1, "D", 1), Table.from_rows(rows)) == 0
+}
+
+// Adjusts a time on the longest course, by a category's row and a class's that both have these
+// parts.
+fn adjust_twice(
+  raw_ms: Int,
+  factor_millionths: Int,
+  allowance_ms_per_1000m: Int,
+  allowance_ms: Int,
+) -> Int {
+  rows = [Scope.category("D"), :boat_class("1x")].map(scope => Row {
+    scope,
+    factor_millionths,
+    allowance_ms_per_1000m,
+    allowance_ms,
+  })
+
+  adjusted_hundredths(sculler(7, "D", raw_ms), Table.from_rows(rows, 1_000_000))
+}
+
+test "no raw time or fixed allowance is too large" {
+  expect adjust_twice(Int.max_value(), 2_000_000, -1_000_000, Int.min_value())
+    == 5_534_023_222_312_865_484
+  expect adjust_twice(1, 100_000, 1_000_000, Int.max_value()) fails InvalidCrew {
+    bow: 7,
+    problem: :adjusted_time_not_positive,
+  }
 }
