@@ -1,6 +1,7 @@
 // Compares the package, as its users see it, with a slow model that's written from the rules.
 import handicap {
-  ConflictingHandicaps, Crew, DuplicateBow, Handicap, InvalidCrew, Problem, Standing, Table, rank,
+  ConflictingHandicaps, Crew, DuplicateBow, Fault, Handicap, InvalidCrew, InvalidLength, InvalidRow,
+  Problem, Row, Scope, Standing, Table, rank,
 }
 import random
 
@@ -33,20 +34,64 @@ fn model_allowance(category: Str, boat_class: Str, rows: [Handicap]) -> Int? {
   rows.first_where(row => row.category == category and row.boat_class == boat_class)?.allowance_ms
 }
 
-fn model_time(crew: Crew, rows: [Handicap]) -> Int {
-  allowance_ms = model_allowance(crew.category, crew.boat_class, rows)
-    else panic("a crew with no row is refused before it's timed")
-  ms = crew.raw_ms - allowance_ms
-  if ms % 10 >= 5 { ms / 10 + 1 } else { ms / 10 }
+// What an organizer gives, before anything is checked.
+type Regatta { rows: List<Row>, length_m: Int? = none }
+
+fn regatta_of(handicaps: [Handicap]) -> Regatta {
+  Regatta {
+    rows: handicaps.map(row => Row {
+      scope: :pair(row.category, row.boat_class),
+      allowance_ms: row.allowance_ms,
+    }),
+  }
+}
+
+fn model_rows(crew: Crew, regatta: Regatta) -> List<Row> {
+  pair: List<Scope> = [:pair(crew.category, crew.boat_class)]
+  lists: List<Scope> = [:category(crew.category), :boat_class(crew.boat_class)]
+  for wanted in [pair, lists] {
+    found = wanted.filter_map(
+      scope => regatta.rows.first_where(row => row.scope == scope).map(row => copy row)
+    )
+    if found.size == wanted.size { return found }
+  }
+
+  []
+}
+
+// Returns the exact time in milliseconds, as a numerator and a denominator.
+fn model_exact(crew: Crew, regatta: Regatta) -> (i128, i128) {
+  rows = model_rows(crew, regatta)
+  var over = i128(crew.raw_ms) * 1_000, under = i128(1_000)
+  for row in rows {
+    over *= row.factor_millionths
+    under *= 1_000_000
+  }
+
+  for row in rows {
+    over -= under * row.allowance_ms
+    if row.allowance_ms_per_1000m != 0 {
+      meters = regatta.length_m else panic("a row that needs a length is refused without one")
+      over -= under * row.allowance_ms_per_1000m * meters / 1_000
+    }
+  }
+
+  (over, under)
+}
+
+fn model_time(crew: Crew, regatta: Regatta) -> Int {
+  (over, under) = model_exact(crew, regatta)
+  ms = over / under
+  Int(if ms % 10 >= 5 { ms / 10 + 1 } else { ms / 10 })
 }
 
 // Takes crews that are in bow order, and hands out each place in turn.
-fn model_ranking(crews: [Crew], rows: [Handicap]) -> List<Standing> {
+fn model_ranking(crews: [Crew], regatta: Regatta) -> List<Standing> {
   var standings = List<Standing>()
   for place in 1..=crews.size {
     for crew in crews {
-      time = model_time(crew, rows)
-      if crews.count(other => model_time(other, rows) < time) == place - 1 {
+      time = model_time(crew, regatta)
+      if crews.count(other => model_time(other, regatta) < time) == place - 1 {
         standings.push(Standing { place, crew, adjusted_hundredths: time })
       }
     }
@@ -62,7 +107,7 @@ test "any order of crews and handicaps gives the model's ranking" (
 ) {
   var crews = List.filled_by(entries.size, at => crew_of(at + 1, entries[at]))
   var rows = rows_of(allowances)
-  expected = model_ranking(crews, rows)
+  expected = model_ranking(crews, regatta_of(rows))
 
   var rng = random.new(seed)
   rng.shuffle(edit crews)
@@ -73,13 +118,30 @@ test "any order of crews and handicaps gives the model's ranking" (
 type Outcome =
   | ranked(List<Standing>)
   | conflict(ConflictingHandicaps)
+  | bad_length(InvalidLength)
+  | bad_row(InvalidRow)
   | repeat(DuplicateBow)
   | bad(InvalidCrew)
 
 fn outcome(crews: [Crew], rows: [Handicap]) -> Outcome {
-  standings = rank(crews, Table.new(rows)) catch failure {
+  handicaps = Table.new(rows) catch conflict { return :conflict(conflict) }
+  race_outcome(crews, handicaps)
+}
+
+fn regatta_outcome(crews: [Crew], regatta: Regatta) -> Outcome {
+  handicaps = Table.from_rows(regatta.rows, regatta.length_m) catch failure {
     return match failure {
-      ConflictingHandicaps(conflict) => :conflict(conflict)
+      InvalidLength(bad) => :bad_length(bad)
+      InvalidRow(bad) => :bad_row(bad)
+    }
+  }
+
+  race_outcome(crews, handicaps)
+}
+
+fn race_outcome(crews: [Crew], handicaps: Table) -> Outcome {
+  standings = rank(crews, handicaps) catch failure {
+    return match failure {
       DuplicateBow(repeat) => :repeat(repeat)
       InvalidCrew(bad) => :bad(bad)
     }
@@ -88,10 +150,17 @@ fn outcome(crews: [Crew], rows: [Handicap]) -> Outcome {
   :ranked(standings)
 }
 
-fn model_problem(crew: Crew, rows: [Handicap]) -> Problem? {
+fn model_problem(crew: Crew, regatta: Regatta) -> Problem? {
   if crew.raw_ms <= 0 { return :raw_time_not_positive }
-  allowance_ms = model_allowance(crew.category, crew.boat_class, rows) else return :no_handicap
-  if allowance_ms >= crew.raw_ms { :adjusted_time_not_positive } else { none }
+  if model_rows(crew, regatta).is_empty() { return :no_handicap }
+  if model_exact(crew, regatta).0 <= 0 { :adjusted_time_not_positive } else { none }
+}
+
+fn model_fault(row: Row, earlier: [Row], length_m: Int?) -> Fault? {
+  if row.factor_millionths is not 100_000..=2_000_000 { return :factor_out_of_range }
+  if row.allowance_ms_per_1000m is not -1_000_000..=1_000_000 { return :per_1000m_out_of_range }
+  if row.allowance_ms_per_1000m != 0 and length_m is none { return :needs_length }
+  if earlier.any(other => other.scope == row.scope and other != row) { :conflict } else { none }
 }
 
 // Takes any crews and rows, and looks for each kind of fault in the order that NOTES.md gives.
@@ -102,16 +171,30 @@ fn model_outcome(crews: [Crew], rows: [Handicap]) -> Outcome {
     }
   }
 
+  model_regatta_outcome(crews, regatta_of(rows))
+}
+
+fn model_regatta_outcome(crews: [Crew], regatta: Regatta) -> Outcome {
+  if regatta.length_m is some(length_m) and length_m is not 1..=1_000_000 {
+    return :bad_length(InvalidLength { length_m })
+  }
+
+  for at, row in regatta.rows {
+    if model_fault(row, regatta.rows[..at], regatta.length_m) is some(fault) {
+      return :bad_row(InvalidRow { scope: row.scope, fault })
+    }
+  }
+
   bows = crews.map(crew => crew.bow)
   if bows.filter(bow => bows.count(other => other == bow) > 1).min() is some(bow) {
     return :repeat(DuplicateBow { bow })
   }
 
-  invalid = crews.filter_map(crew => model_problem(crew, rows)
+  invalid = crews.filter_map(crew => model_problem(crew, regatta)
     .map(problem => InvalidCrew { bow: crew.bow, problem }))
 
   if invalid.min_by(each => each.bow) is some(lowest) { return :bad(lowest) }
-  :ranked(model_ranking(crews.sorted_by(crew => crew.bow), rows))
+  :ranked(model_ranking(crews.sorted_by(crew => crew.bow), regatta))
 }
 
 // Each of these spoils a crew or a row that's picked at random. There are only a few at a time, or
@@ -191,6 +274,118 @@ test "every table of four rows, with repeats and conflicts in each order, agrees
         }
       }
     }
+  }
+}
+
+type Factor = Int where 100_000 <= it <= 2_000_000
+type Per1000m = Int where -1_000_000 <= it <= 1_000_000
+type Length = Int where 1 <= it <= 1_000_000
+type Parts { factor: Factor, ms_per_1000m: Per1000m, fixed_ms: Int }
+
+// The labels are the same in both lists, so that a category can be mistaken for a class.
+const scopes: List<Scope> = [
+  :category(""),
+  :category("D"),
+  :boat_class(""),
+  :boat_class("D"),
+  :pair("", "D"),
+]
+
+fn row_with(scope: Scope, parts: Parts) -> Row {
+  Row {
+    scope,
+    factor_millionths: parts.factor,
+    allowance_ms_per_1000m: parts.ms_per_1000m,
+    allowance_ms: parts.fixed_ms,
+  }
+}
+
+fn every_pair(raw_ms: Int) -> List<Crew> {
+  labels: List<Text> = ["", "D"]
+  List.filled_by(4, bow => Crew {
+    bow,
+    category: labels[bow / 2],
+    boat_class: labels[bow % 2],
+    raw_ms,
+  })
+}
+
+test "any parts, length and raw time give the model's time or refusal" (
+  parts: [Parts; 5],
+  length_m: Length,
+  raw_ms: Int,
+) {
+  regatta = Regatta { rows: List.filled_by(5, at => row_with(scopes[at], parts[at])), length_m }
+  for crew in every_pair(raw_ms) {
+    expect regatta_outcome([crew], regatta) == model_regatta_outcome([crew], regatta)
+  }
+}
+
+test "a close race with published handicaps gets the model's ranking, in any order" (seed: Int) {
+  // These are near enough for crews of different pairs to tie, or to be a fraction of a ms apart.
+  var rng = random.new(seed)
+  var regatta = Regatta { rows: [], length_m: 1 + rng.below(6_000) }
+  for scope in scopes {
+    parts = Parts {
+      factor: 999_990 + rng.below(21),
+      ms_per_1000m: rng.below(7) - 3,
+      fixed_ms: rng.below(21) - 10,
+    }
+
+    regatta.rows.push(row_with(scope, parts))
+  }
+
+  var crews =
+    List.filled_by(40, bow => Crew { ..every_pair(1_200_000 + rng.below(40))[bow % 4], bow })
+  expected = model_ranking(crews, regatta)
+  rng.shuffle(edit crews)
+  rng.shuffle(edit regatta.rows)
+  expect regatta_outcome(crews, regatta) == :ranked(expected)
+}
+
+test "every table of three rows, of each scope and with each fault, agrees with the model" {
+  var choices = List<Row>()
+  for scope in scopes[1..] {
+    for factor_millionths in [99_999, 923_500, 1_000_000] {
+      for allowance_ms_per_1000m in [0, 13_250, 1_000_001] {
+        choices.push(Row { scope, factor_millionths, allowance_ms_per_1000m })
+      }
+    }
+  }
+
+  length_m: Int? = each(none, 0, 4_702)
+  for a in choices {
+    for b in choices {
+      for c in choices {
+        regatta = Regatta { rows: [a, b, c], length_m }
+        for crew in every_pair(1_262_307) {
+          expect regatta_outcome([crew], regatta) == model_regatta_outcome([crew], regatta)
+        }
+      }
+    }
+  }
+}
+
+test "a table far larger than any regatta's is built, and each crew gets its own two rows" {
+  // At this size, comparing each row with every earlier one runs past a test's limit.
+  size = 200_000
+  rows = List.filled_by(size, at => Row { scope: :category("{at}"), allowance_ms: 20 * at })
+    + List.filled_by(size, at => Row {
+      scope: :boat_class("{at}"),
+      allowance_ms_per_1000m: -5 * at,
+    })
+
+  crews = List.filled_by(size, at => Crew {
+    bow: at,
+    category: "{at}",
+    boat_class: "{at}",
+    raw_ms: 10 * size,
+  })
+
+  standings = rank(crews, Table.from_rows(rows, 2_000))
+  expect standings.size == size
+  for at, standing in standings {
+    expect standing.crew.bow == size - 1 - at and standing.adjusted_hundredths == at + 1
   }
 }
 
