@@ -87,11 +87,12 @@ fn model_time(crew: Crew, regatta: Regatta) -> Int {
 
 // Takes crews that are in bow order, and hands out each place in turn.
 fn model_ranking(crews: [Crew], regatta: Regatta) -> List<Standing> {
+  times = crews.map(crew => model_time(crew, regatta))
   var standings = List<Standing>()
   for place in 1..=crews.size {
-    for crew in crews {
-      time = model_time(crew, regatta)
-      if crews.count(other => model_time(other, regatta) < time) == place - 1 {
+    for at, crew in crews {
+      time = times[at]
+      if times.count(other => other < time) == place - 1 {
         standings.push(Standing { place, crew, adjusted_hundredths: time })
       }
     }
