@@ -75,13 +75,31 @@ InvalidRow is Shown {
 // repeated. A bad length is refused, and otherwise the first faulty row.
 pub fn Table.from_rows(rows: [Row], length_m: Int? = none) -> Table
     fails InvalidLength | InvalidRow {
+  claim succeeds == (is_valid_length(length_m) and are_valid_before(rows.size, rows, length_m))
+  claim if succeeds { result.length_m() == length_m and result.has_just(rows) }
+  claim if fails InvalidLength(bad) { length_m == bad.length_m and not is_valid_length(length_m) }
+  claim if fails InvalidRow(bad) {
+    is_valid_length(length_m) and any at, row in rows {
+      row.scope == bad.scope
+        and first_fault(row, rows[..at], length_m) == bad.fault
+        and are_valid_before(at, rows, length_m)
+    }
+  }
+
   var length: Length? = none
   if length_m is some(meters) {
     length = Length.of(meters) else fail InvalidLength { length_m: meters }
   }
 
   var parts = Map<Scope, Parts>()
-  for row in rows {
+  for at, row in rows {
+    invariant are_valid_before(at, rows, length_m)
+    invariant every done in rows[..at] {
+      parts.get(done.scope) is some(kept) and row_of(done.scope, kept) == done
+    }
+
+    invariant every scope, kept in parts { rows[..at].has(row_of(scope, kept)) }
+
     checked = checked_parts(row, length)
     if parts.get(row.scope) is some(earlier) and earlier != checked {
       fail InvalidRow { scope: row.scope, fault: :conflict }
@@ -102,6 +120,31 @@ fn checked_parts(row: Row, length: Length?) -> Parts fails InvalidRow {
 
   if ms_per_1000m != 0 and length is none { fail InvalidRow { scope, fault: :needs_length } }
   Parts { factor, ms_per_1000m, fixed_ms: row.allowance_ms }
+}
+
+pub spec fn is_valid_length(length_m: Int?) -> Bool {
+  if length_m is some(meters) { 1 <= meters <= 1_000_000 } else { true }
+}
+
+pub spec fn first_fault(row: Row, earlier: [Row], length_m: Int?) -> Fault? {
+  if not (100_000 <= row.factor_millionths <= 2_000_000) { return :factor_out_of_range }
+  if not (-1_000_000 <= row.allowance_ms_per_1000m <= 1_000_000) { return :per_1000m_out_of_range }
+  if row.allowance_ms_per_1000m != 0 and length_m is none { return :needs_length }
+  if any other in earlier { other.scope == row.scope and other != row } { return :conflict }
+  none
+}
+
+pub spec fn are_valid_before(end: Int, rows: [Row], length_m: Int?) -> Bool {
+  every at, row in rows {
+    if at < end { first_fault(row, rows[..at], length_m) is none }
+  }
+}
+
+// The table has each of these rows, and no other.
+pub spec fn Table.has_just(self, rows: [Row]) -> Bool {
+  every row in rows { @row(row.scope) == row } and every scope: Scope {
+    if @row(scope) is some(row) { rows.has(row) }
+  }
 }
 
 // Two rows give different allowances to the same category and class.
@@ -132,6 +175,10 @@ pub fn Table.new(rows: [Handicap]) -> Table fails ConflictingHandicaps {
         any row in rows { row.category == category and row.boat_class == boat_class }
       }
     }
+  }
+
+  claim if succeeds {
+    result.length_m() is none and result.has_just(rows.map(row => as_row(row)))
   }
 
   claim if fails named {
@@ -168,6 +215,12 @@ pub fn Table.new(rows: [Handicap]) -> Table fails ConflictingHandicaps {
 
 // Returns none unless this pair has its own row, and a fixed allowance is the whole of it.
 pub fn Table.allowance_ms(self, category: Str, boat_class: Str) -> Int? {
+  claim result == match @rows_that_apply(category, boat_class) {
+    [only] if only.factor_millionths == 1_000_000 and only.allowance_ms_per_1000m == 0 =>
+      some(only.allowance_ms)
+    else => none
+  }
+
   own = try @parts.get(:pair(category, boat_class))
   if own.factor == million and own.ms_per_1000m == 0 { own.fixed_ms } else { none }
 }
@@ -178,20 +231,39 @@ pub fn Table.length_m(self) -> Int? { @length }
 // Returns the pair's own row, or else the category's row and then the class's. The list is empty if
 // a crew of this category and class has no handicap.
 pub fn Table.rows_for(self, category: Str, boat_class: Str) -> List<Row> {
+  claim result == @rows_that_apply(category, boat_class)
+
   if @row(:pair(category, boat_class)) is some(own) { return [own] }
   for_category = @row(:category(category)) else return []
   for_class = @row(:boat_class(boat_class)) else return []
   [for_category, for_class]
 }
 
-fn Table.row(self, scope: Scope) -> Row? {
-  parts = try @parts.get(scope)
+fn Table.row(self, scope: Scope) -> Row? { row_of(scope, try @parts.get(scope)) }
+
+fn row_of(scope: Scope, parts: Parts) -> Row {
   Row {
     scope,
     factor_millionths: parts.factor,
     allowance_ms_per_1000m: parts.ms_per_1000m,
     allowance_ms: parts.fixed_ms,
   }
+}
+
+pub spec fn Table.rows_that_apply(self, category: Text, boat_class: Text) -> [Row] {
+  match (
+    @row(:pair(category, boat_class)),
+    @row(:category(category)),
+    @row(:boat_class(boat_class)),
+  ) {
+    (some(own), _, _) => [own]
+    (none, some(a), some(b)) => [a, b]
+    else => []
+  }
+}
+
+pub spec fn as_row(row: Handicap) -> Row {
+  Row { scope: :pair(row.category, row.boat_class), allowance_ms: row.allowance_ms }
 }
 
 pub spec fn conflict(a: Handicap, b: Handicap) -> Bool {
@@ -261,25 +333,40 @@ fn Table.parts_for(self, category: Str, boat_class: Str) -> (Parts, Parts)? {
   (try @parts.get(:category(category)), try @parts.get(:boat_class(boat_class)))
 }
 
+// The crew's time before rounding, in trillionths of a millisecond, or none if it has no handicap.
+pub spec fn exact_time(crew: Crew, handicaps: Table) -> Int? {
+  meters = handicaps.length_m() else 0
+  match handicaps.rows_that_apply(crew.category, crew.boat_class) {
+    [own] => crew.raw_ms * own.factor_millionths * 1_000_000 - exact_allowance(own, meters)
+    [a, b] => crew.raw_ms * a.factor_millionths * b.factor_millionths
+      - exact_allowance(a, meters)
+      - exact_allowance(b, meters)
+    else => none
+  }
+}
+
+pub spec fn exact_allowance(row: Row, meters: Int) -> Int {
+  row.allowance_ms * 1_000_000_000_000 + row.allowance_ms_per_1000m * meters * 1_000_000_000
+}
+
 pub spec fn can_be_adjusted(crew: Crew, handicaps: Table) -> Bool {
-  allowance_ms = handicaps.allowance_ms(crew.category, crew.boat_class) else return false
-  crew.raw_ms > 0 and crew.raw_ms > allowance_ms
+  crew.raw_ms > 0 and exact_time(crew, handicaps) is some(exact) and exact > 0
 }
 
 // The refusal names this crew, and the first of the problems that it has.
 pub spec fn is_refusal_of(invalid: InvalidCrew, crew: Crew, handicaps: Table) -> Bool {
-  allowance = handicaps.allowance_ms(crew.category, crew.boat_class)
+  time = exact_time(crew, handicaps)
   invalid.bow == crew.bow and match invalid.problem {
     :raw_time_not_positive => crew.raw_ms <= 0
-    :no_handicap => crew.raw_ms > 0 and allowance is none
-    :adjusted_time_not_positive => allowance is some(ms) and 0 < crew.raw_ms <= ms
+    :no_handicap => crew.raw_ms > 0 and time is none
+    :adjusted_time_not_positive => crew.raw_ms > 0 and time is some(exact) and exact <= 0
   }
 }
 
 // The exact time is at most 5 ms below the rounded one, and less than 5 ms above it.
 pub spec fn is_adjusted_time(hundredths: Int, crew: Crew, handicaps: Table) -> Bool {
-  allowance_ms = handicaps.allowance_ms(crew.category, crew.boat_class) else return false
-  10 * hundredths - 5 <= crew.raw_ms - allowance_ms < 10 * hundredths + 5
+  exact = exact_time(crew, handicaps) else return false
+  (10 * hundredths - 5) * 1_000_000_000_000 <= exact < (10 * hundredths + 5) * 1_000_000_000_000
 }
 
 // One line of a ranking. The time is in hundredths of a second.

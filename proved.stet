@@ -5,8 +5,8 @@
 must be proved
 
 import ./handicap {
-  Crew, Handicap, Standing, Table, adjusted_hundredths, is_listed_before, is_ranking, count_faster,
-  rank,
+  Crew, Handicap, Standing, Table, adjusted_hundredths, exact_time, is_listed_before, is_ranking,
+  count_faster, rank,
 }
 
 spec fn same_category_and_class(a: Crew, b: Crew) -> Bool {
@@ -64,6 +64,13 @@ pub proof fn each_time_comes_from_the_crews_own_row(crews: [Crew], rows: [Handic
           and standing.crew.raw_ms > max(0, row.allowance_ms)
           and -5 <= standing.crew.raw_ms - row.allowance_ms - 10 * standing.adjusted_hundredths < 5
       }
+    }
+  }
+
+  if Table.new(rows) returns handicaps and rank(crews, handicaps) returns standings {
+    prove every standing in standings {
+      handicaps.allowance_ms(standing.crew.category, standing.crew.boat_class) is some(ms)
+        and exact_time(standing.crew, handicaps) == (standing.crew.raw_ms - ms) * 1_000_000_000_000
     }
   }
 }
@@ -134,18 +141,18 @@ pub proof fn order_of_handicaps_is_ignored(crews: [Crew], rows: [Handicap], shuf
 
   if Table.new(rows) returns handicaps {
     if Table.new(shuffled) returns reordered {
-      same_allowances_rank_alike(crews, handicaps, reordered)
+      same_handicaps_rank_alike(crews, handicaps, reordered)
     }
   }
 }
 
 spec fn agree(a: Table, b: Table) -> Bool {
-  every category: Text, boat_class: Text {
-    a.allowance_ms(category, boat_class) == b.allowance_ms(category, boat_class)
+  a.length_m() == b.length_m() and every category: Text, boat_class: Text {
+    a.rows_that_apply(category, boat_class) == b.rows_that_apply(category, boat_class)
   }
 }
 
-proof fn same_allowances_rank_alike(crews: [Crew], a: Table, b: Table) {
+proof fn same_handicaps_rank_alike(crews: [Crew], a: Table, b: Table) {
   require agree(a, b)
 
   claim if rank(crews, a) returns standings { rank(crews, b) == standings }
@@ -180,8 +187,8 @@ spec fn is_ahead(a: Crew, b: Crew, handicaps: Table) -> Bool {
   (time_of(a, handicaps), a.bow) < (time_of(b, handicaps), b.bow)
 }
 
-// The 0 only gives this a value for every crew. A ranked crew always has an allowance.
+// The 0 only gives this a value for every crew. A ranked crew always has a handicap.
 spec fn time_of(crew: Crew, handicaps: Table) -> Int {
-  allowance_ms = handicaps.allowance_ms(crew.category, crew.boat_class) else return 0
-  (crew.raw_ms - allowance_ms + 5).floor_div(10)
+  exact = exact_time(crew, handicaps) else return 0
+  (exact + 5_000_000_000_000).floor_div(10_000_000_000_000)
 }
