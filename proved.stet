@@ -5,8 +5,8 @@
 must be proved
 
 import ./handicap {
-  Crew, Handicap, Standing, Table, adjusted_hundredths, exact_time, is_listed_before, is_ranking,
-  count_faster, rank,
+  Crew, Handicap, InvalidCrew, Row, Standing, Table, adjusted_hundredths, exact_time,
+  is_listed_before, is_ranking, count_faster, rank,
 }
 
 spec fn same_category_and_class(a: Crew, b: Crew) -> Bool {
@@ -69,8 +69,8 @@ pub proof fn each_time_comes_from_the_crews_own_row(crews: [Crew], rows: [Handic
 
   if Table.new(rows) returns handicaps and rank(crews, handicaps) returns standings {
     prove every standing in standings {
-      handicaps.allowance_ms(standing.crew.category, standing.crew.boat_class) is some(ms)
-        and exact_time(standing.crew, handicaps) == (standing.crew.raw_ms - ms) * 1_000_000_000_000
+      handicaps.allowance_ms(standing.crew.category, standing.crew.boat_class) is some(fixed)
+        and exact_time(standing.crew, handicaps) == (standing.crew.raw_ms - fixed) * ms
     }
   }
 }
@@ -108,6 +108,92 @@ pub proof fn a_valid_race_is_never_refused(crews: [Crew], rows: [Handicap]) {
   claim rank(crews, Table.new(rows)).size == crews.size
 }
 
+// The next three do the same for published rows. Times are in trillionths of a millisecond.
+const ms = 1_000_000_000_000
+
+spec fn is_for_pair(row: Row, crew: Crew) -> Bool {
+  row.scope == :pair(crew.category, crew.boat_class)
+}
+
+spec fn are_list_rows(a: Row, b: Row, crew: Crew, rows: [Row]) -> Bool {
+  a.scope == :category(crew.category)
+    and b.scope == :boat_class(crew.boat_class)
+    and every row in rows { not is_for_pair(row, crew) }
+}
+
+spec fn taken_off(row: Row, length_m: Int?) -> Int {
+  row.allowance_ms * ms + row.allowance_ms_per_1000m * (length_m else 0) * (ms / 1_000)
+}
+
+// The crew gets this exact time, rounded once, and is refused only if it or the raw time isn't
+// positive.
+spec fn is_timed_at(exact: Int, crew: Crew, handicaps: Table) -> Bool {
+  if adjusted_hundredths(crew, handicaps) returns hundredths {
+    crew.raw_ms > 0 and exact > 0 and -5 * ms <= exact - 10 * ms * hundredths < 5 * ms
+  } else {
+    crew.raw_ms <= 0 or exact <= 0
+  }
+}
+
+pub proof fn a_pairs_row_applies_alone(crew: Crew, rows: [Row], length_m: Int?, own: Row) {
+  require rows.has(own), is_for_pair(own, crew)
+
+  claim if Table.from_rows(rows, length_m) returns handicaps {
+    exact = crew.raw_ms * own.factor_millionths * 1_000_000 - taken_off(own, length_m)
+    is_timed_at(exact, crew, handicaps)
+      and handicaps.rows_for(crew.category, crew.boat_class) == [own]
+  }
+}
+
+pub proof fn otherwise_both_lists_apply(crew: Crew, rows: [Row], length_m: Int?, a: Row, b: Row) {
+  require rows.has(a), rows.has(b), are_list_rows(a, b, crew, rows)
+
+  claim if Table.from_rows(rows, length_m) returns handicaps {
+    scaled = crew.raw_ms * a.factor_millionths * b.factor_millionths
+    is_timed_at(scaled - taken_off(a, length_m) - taken_off(b, length_m), crew, handicaps)
+      and handicaps.rows_for(crew.category, crew.boat_class) == [a, b]
+  }
+}
+
+pub proof fn nobody_is_timed_on_half_a_handicap(crew: Crew, rows: [Row], length_m: Int?) {
+  require crew.raw_ms > 0, every row in rows { not is_for_pair(row, crew) }
+  require every row in rows { row.scope != :category(crew.category) }
+    or every row in rows { row.scope != :boat_class(crew.boat_class) }
+
+  claim if Table.from_rows(rows, length_m) returns handicaps {
+    adjusted_hundredths(crew, handicaps) fails InvalidCrew { problem: :no_handicap, .. }
+      and handicaps.rows_for(crew.category, crew.boat_class).is_empty()
+  }
+}
+
+pub proof fn a_ranking_has_each_crews_adjusted_time(crews: [Crew], handicaps: Table) {
+  claim if rank(crews, handicaps) returns standings {
+    every standing in standings {
+      standing.adjusted_hundredths == adjusted_hundredths(standing.crew, handicaps)
+    }
+  }
+}
+
+pub proof fn rounding_never_reverses_a_lead(crews: [Crew], handicaps: Table) {
+  claim if rank(crews, handicaps) returns standings {
+    every a in standings {
+      every b in standings {
+        exact_time(a.crew, handicaps) is some(a_time)
+          and exact_time(b.crew, handicaps) is some(b_time)
+          and (b_time < a_time or a.place <= b.place)
+          and (b_time < a_time + 10 * ms or a.place < b.place)
+      }
+    }
+  }
+}
+
+// A program that takes off the allowance by itself gets the same time as the package does.
+pub proof fn an_allowance_is_the_whole_handicap(crew: Crew, handicaps: Table) {
+  claim if handicaps.allowance_ms(crew.category, crew.boat_class) is some(allowance_ms) {
+    is_timed_at((crew.raw_ms - allowance_ms) * ms, crew, handicaps)
+  }
+}
+
 pub proof fn order_of_crews_is_ignored(crews: [Crew], shuffled: [Crew], handicaps: Table) {
   require is_permutation(crews, shuffled)
 
@@ -141,6 +227,30 @@ pub proof fn order_of_handicaps_is_ignored(crews: [Crew], rows: [Handicap], shuf
 
   if Table.new(rows) returns handicaps {
     if Table.new(shuffled) returns reordered {
+      same_handicaps_rank_alike(crews, handicaps, reordered)
+    }
+  }
+}
+
+pub proof fn order_of_rows_is_ignored(crews: [Crew], rows: [Row], shuffled: [Row], length_m: Int?) {
+  require is_permutation(rows, shuffled)
+
+  claim (Table.from_rows(rows, length_m) succeeds) == (Table.from_rows(shuffled, length_m) succeeds)
+
+  claim if Table.from_rows(rows, length_m) returns handicaps {
+    if rank(crews, handicaps) returns standings {
+      rank(crews, Table.from_rows(shuffled, length_m)) == standings
+    }
+  }
+
+  claim if Table.from_rows(rows, length_m) returns handicaps {
+    if rank(crews, handicaps) fails refusal {
+      rank(crews, Table.from_rows(shuffled, length_m)) fails other and other == refusal
+    }
+  }
+
+  if Table.from_rows(rows, length_m) returns handicaps {
+    if Table.from_rows(shuffled, length_m) returns reordered {
       same_handicaps_rank_alike(crews, handicaps, reordered)
     }
   }
