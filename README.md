@@ -37,39 +37,105 @@ That prints each place, bow number and adjusted time, in hundredths of a second:
 
 demo/main.stet is a longer example, which prints times as 3:50.00.
 
-A handicap is an allowance in milliseconds that's taken off the raw time, and a negative one adds time. The table has one for each pair of age category and boat class. Those are your own labels, and are compared exactly, so "D" isn't "d". Leave out crews that didn't finish.
+Each `Handicap` is a fixed allowance in milliseconds for one pair of age category and boat class. It's taken off the raw time, and a negative one adds time. Categories and classes are your own labels, and are compared exactly, so "D" isn't "d".
 
+Leave out crews that didn't finish. **Vetting times is your job:** there's no shortest believable time, so a timing glitch of 1 ms can win a race.
+
+## Percentages, and seconds per 1000 m
+`Table.from_rows` takes handicaps as regattas publish them. Here there's one list for ages and another for boat classes, on a course of 5,000 m:
+
+```stet
+import regatta/handicap { Crew, Row, Table }
+
+fn main() {
+  ages: List<Row> = [
+    Row { scope: :category("A") },
+    Row { scope: :category("D"), allowance_ms_per_1000m: 13_250 },
+  ]
+
+  classes: List<Row> = [
+    Row { scope: :boat_class("1x") },
+    Row { scope: :boat_class("4x"), factor_millionths: 1_187_300 },
+  ]
+
+  handicaps = Table.from_rows(ages + classes, length_m: 5_000)
+  crews = [
+    Crew { bow: 1, category: "A", boat_class: "1x", raw_ms: 1_200_004 },
+    Crew { bow: 2, category: "D", boat_class: "4x", raw_ms: 1_050_000 },
+  ]
+
+  for standing in handicap.rank(crews, handicaps) {
+    crew = standing.crew
+    scopes = handicaps.rows_for(crew.category, crew.boat_class).map(row => "{row.scope}")
+    Console.print("bow {crew.bow}, {standing.adjusted_hundredths}, by {scopes.join(" and ")}")
+  }
+}
+```
+
+That prints each adjusted time, and the rows that gave it:
+
+    bow 2, 118042, by category D and class 4x
+    bow 1, 120000, by category A and class 1x
+
+A row has three parts, and any may be left out:
+
+| Part | What it is | Range | If it's left out |
+|-|-|-|-|
+| `factor_millionths` | A factor, so 923,500 means 92.35% of the raw time | 100,000 to 2,000,000 | 1,000,000 |
+| `allowance_ms_per_1000m` | An allowance that's scaled exactly to the course | -1,000,000 to 1,000,000 | 0 |
+| `allowance_ms` | A fixed allowance | Any Int | 0 |
+
+The course's length is from 1 to 1,000,000 whole meters. It may be left out if every allowance per 1000 m is 0.
+
+A row's scope is `:pair(category, boat_class)`, `:category(category)` or `:boat_class(boat_class)`, and a table may mix them. If a crew's pair has a row, only that row applies. Otherwise its category's row and its class's row both apply, and it has no handicap if either is missing. A category and a class with the same label are unrelated, and the empty label is an ordinary one.
+
+The adjusted time is the raw time multiplied by each factor that applies, less each allowance that applies, so factors never scale allowances. Bow 2 gets 1,050,000 × 1.1873 - 13,250 × 5 = 1,180,415 ms. That's rounded once, to hundredths, with halves going up.
+
+## The calls
 | Call | What it returns | It fails with |
 |-|-|-|
-| `Table.new(rows)` | The table | `ConflictingHandicaps`, if two rows give one category and class different allowances |
-| `handicaps.allowance_ms(category, boat_class)` | The allowance, or none | |
-| `adjusted_hundredths(crew, handicaps)` | One crew's adjusted time | `InvalidCrew`, if the table has no row for the crew, or its raw time or its unrounded adjusted time is zero or less |
+| `Table.new(rows)` | A table of fixed allowances, with no length | `ConflictingHandicaps`, if two rows give one category and class different allowances |
+| `Table.from_rows(rows, length_m)` | A table of published rows | `InvalidLength`, if the length is out of range, or else `InvalidRow`, if a row has a fault |
+| `handicaps.length_m()` | The course's length, or none | |
+| `handicaps.rows_for(category, boat_class)` | The rows that apply: the pair's own, or the category's and then the class's, or an empty list if there's no handicap | |
+| `handicaps.allowance_ms(category, boat_class)` | The fixed allowance, if the pair has its own row with a factor of 1,000,000 and 0 per 1000 m, and otherwise none | |
+| `adjusted_hundredths(crew, handicaps)` | One crew's adjusted time | `InvalidCrew`, if the crew has no handicap, or its raw time or its unrounded adjusted time is zero or less |
 | `rank(crews, handicaps)` | A `Standing` for each crew, fastest first | `DuplicateBow`, if two crews have one bow number, or `InvalidCrew` as above |
 
 One bad crew stops the whole ranking, and the failure gives its bow number.
 
+`InvalidRow` gives the scope of the first faulty row, even if no crew uses it, and the first of these faults that it has:
+1. `:factor_out_of_range`
+2. `:per_1000m_out_of_range`
+3. `:needs_length`, if its allowance per 1000 m isn't 0 and no length was given
+4. `:conflict`, if an earlier row with the same scope differs in any part
+
 ## What's proved
 These hold for every input. The claims are in handicap.stet and proved.stet, and `stet prove` refuses a claim in either that's only tested.
-- An adjusted time is the raw time less the allowance in the row for the crew's category and class, rounded exactly to hundredths, with halves going up.
-- In one category and class, a crew with a faster raw time never gets a slower adjusted time, or a worse place.
+- An adjusted time is the raw time multiplied by each factor that applies, less each allowance that applies. The exact result is rounded once, to hundredths, with halves going up.
+- The rows that apply are the pair's own, or else both the category's and the class's. No crew is timed on just one of those two.
+- A table gives back the length that it was given, and the rows that apply. `allowance_ms` answers in just the case listed above, and its answer is then the whole handicap.
+- With any table, in one category and class, a crew with a faster raw time never gets a slower adjusted time, or a worse place.
 - Across categories and classes, a crew that's ahead on handicap before rounding never gets a worse place, and one that's ahead by 10 ms or more gets a better one.
 - Crews are listed by rounded time and then by bow number, and share a place exactly when their rounded times are equal. A place is one more than the number of faster crews, as in 1, 2, 2, 4.
 - Every crew appears exactly once in the ranking, and nobody else does.
 - Each call fails in just the cases listed above, so a valid race is never refused.
-- A refusal names a real fault. `rank` names the lowest repeated bow number, or else the invalid crew with the lowest bow number and a problem that it has. `Table.new` names the category and class of the first row that contradicts an earlier one.
-- Reordering the crews or the table's rows doesn't change the ranking, or the failure that `rank` gives. Nor does it change whether `Table.new` refuses the rows.
+- A refusal names a real fault. `rank` names the lowest repeated bow number, or else the invalid crew with the lowest bow number and a problem that it has. `Table.new` names the category and class of the first row that contradicts an earlier one. `Table.from_rows` names a bad length, or else the first faulty row and its first fault.
+- Reordering the crews or the table's rows doesn't change the ranking, or the failure that `rank` gives. Nor does it change whether the table is refused.
 - Every call ends, and none panics or overflows.
 
 ### Where the proofs stop
-- If a table has conflicts in several categories or classes, the one that's named depends on the order of its rows.
+- If a table has several faulty rows, the one that's named depends on their order.
 - They take the raw times and the table as given, and can't tell that a plausible one was mistyped.
 - They assume that memory doesn't run out, and rely on the claims of Stet's standard library, which are proved separately.
 - They say nothing about how long a call takes.
 
 ## What's only tested
 - The wording of the failures' messages.
-- That a field of 500,000 crews is ranked within a test's time limit.
-- The demo, and the example above, which test/readme.sh runs in a fresh project.
+- What a row's parts are when they're left out.
+- That a program written for fixed allowances alone still builds.
+- That a field of 500,000 crews, and a table of 400,000 rows, are each handled within a test's time limit.
+- The demo, and the examples above, which test/readme.sh runs in a fresh project.
 
 tests/model.tests also compares rankings and refusals with a slow model that shares no logic with the package. No rule above depends on a check of the answer at run time.
 
