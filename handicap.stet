@@ -6,8 +6,8 @@ must be proved
 must not panic
 must terminate
 
-// Which crews a row is for. Categories and classes are the regatta's own labels, compared exactly.
-// A pair is a category and then a class.
+// Which crews a row is for. Categories and classes are the regatta's own labels, compared exactly
+// unless a table is asked to ignore capitals. A pair is a category and then a class.
 pub type Scope = pair(Text, Text) | category(Text) | boat_class(Text)
 
 Scope is Shown {
@@ -42,7 +42,13 @@ type Length = Int where 1 <= it <= 1_000_000
 type Parts { factor: Factor = million, ms_per_1000m: Per1000m = 0, fixed_ms: Int = 0 }
 
 // A regatta's handicaps, with at most one row for each scope, and the length of its course.
-pub type Table { parts: Map<Scope, Parts>, length: Length? }
+pub type Table {
+  parts: Map<Scope, Parts>,
+  length: Length?,
+  // Only a table that ignores capitals has this. It leads from a scope in capitals to its row's key
+  // in `parts`, which is spelled as the organizer gave it.
+  spellings: Map<Scope, Scope>? = none,
+}
   claim if @length is none {
     every _, parts in @parts { parts.ms_per_1000m == 0 }
   }
@@ -213,6 +219,50 @@ pub fn Table.new(rows: [Handicap]) -> Table fails ConflictingHandicaps {
   Table { parts, length: none }
 }
 
+// Two rows are for the same crews once capitals are ignored, and give them different handicaps.
+pub data ConflictingSpellings { scope: Scope, other: Scope }
+
+ConflictingSpellings is Shown {
+  fn text(self) -> Text {
+    "{@scope} and {@other} differ only in capitals, but have different handicaps"
+  }
+}
+
+// Returns a table with the same handicaps and length, which reads a to z as A to Z when it matches
+// labels. Rows that then conflict are refused, since choosing one would be a guess.
+pub fn Table.ignoring_capitals(self) -> Table fails ConflictingSpellings {
+  var spellings = Map<Scope, Scope>()
+  for scope, parts in @parts {
+    key = in_capitals(scope)
+    if spellings.get(key) is some(kept) {
+      if @parts[kept] != parts { fail ConflictingSpellings { scope: kept, other: scope } }
+
+      // The least spelling is kept, so that what's read back doesn't depend on the rows' order.
+      if labels_of(kept) < labels_of(scope) { continue }
+    }
+
+    spellings[key] = scope
+  }
+
+  Table { ..self, spellings }
+}
+
+fn in_capitals(scope: Scope) -> Scope {
+  match scope {
+    :pair(category, boat_class) => :pair(category.upper_ascii(), boat_class.upper_ascii())
+    :category(category) => :category(category.upper_ascii())
+    :boat_class(boat_class) => :boat_class(boat_class.upper_ascii())
+  }
+}
+
+fn labels_of(scope: Scope) -> (Str, Str) {
+  match scope {
+    :pair(category, boat_class) => (category, boat_class)
+    :category(category) => (category, "")
+    :boat_class(boat_class) => ("", boat_class)
+  }
+}
+
 // Returns none unless this pair has its own row, and a fixed allowance is the whole of it.
 pub fn Table.allowance_ms(self, category: Str, boat_class: Str) -> Int? {
   claim result == match @rows_that_apply(category, boat_class) {
@@ -221,7 +271,7 @@ pub fn Table.allowance_ms(self, category: Str, boat_class: Str) -> Int? {
     else => none
   }
 
-  own = try @parts.get(:pair(category, boat_class))
+  own = try @parts_matching(:pair(category, boat_class))
   if own.factor == million and own.ms_per_1000m == 0 { own.fixed_ms } else { none }
 }
 
@@ -233,12 +283,24 @@ pub fn Table.length_m(self) -> Int? { @length }
 pub fn Table.rows_for(self, category: Str, boat_class: Str) -> List<Row> {
   claim result == @rows_that_apply(category, boat_class)
 
-  if @row(:pair(category, boat_class)) is some(own) { return [own] }
-  for_category = @row(:category(category)) else return []
-  for_class = @row(:boat_class(boat_class)) else return []
+  if @row_matching(:pair(category, boat_class)) is some(own) { return [own] }
+  for_category = @row_matching(:category(category)) else return []
+  for_class = @row_matching(:boat_class(boat_class)) else return []
   [for_category, for_class]
 }
 
+fn Table.row_matching(self, scope: Scope) -> Row? {
+  spellings = @spellings else return @row(scope)
+  @row(try spellings.get(in_capitals(scope)))
+}
+
+// The numbers of the row that `row_matching` gives, without copying its labels.
+fn Table.parts_matching(self, scope: Scope) -> Parts? {
+  spellings = @spellings else return @parts.get(scope)
+  @parts.get(try spellings.get(in_capitals(scope)))
+}
+
+// The row that's spelled exactly this way.
 fn Table.row(self, scope: Scope) -> Row? { row_of(scope, try @parts.get(scope)) }
 
 fn row_of(scope: Scope, parts: Parts) -> Row {
@@ -252,9 +314,9 @@ fn row_of(scope: Scope, parts: Parts) -> Row {
 
 pub spec fn Table.rows_that_apply(self, category: Text, boat_class: Text) -> [Row] {
   match (
-    @row(:pair(category, boat_class)),
-    @row(:category(category)),
-    @row(:boat_class(boat_class)),
+    @row_matching(:pair(category, boat_class)),
+    @row_matching(:category(category)),
+    @row_matching(:boat_class(boat_class)),
   ) {
     (some(own), _, _) => [own]
     (none, some(a), some(b)) => [a, b]
@@ -329,8 +391,8 @@ pub fn adjusted_hundredths(crew: Crew, handicaps: Table) -> Int fails InvalidCre
 
 // The numbers of the rows that `rows_for` gives. A pair's own row comes with parts that do nothing.
 fn Table.parts_for(self, category: Str, boat_class: Str) -> (Parts, Parts)? {
-  if @parts.get(:pair(category, boat_class)) is some(own) { return (own, Parts {}) }
-  (try @parts.get(:category(category)), try @parts.get(:boat_class(boat_class)))
+  if @parts_matching(:pair(category, boat_class)) is some(own) { return (own, Parts {}) }
+  (try @parts_matching(:category(category)), try @parts_matching(:boat_class(boat_class)))
 }
 
 // The crew's time before rounding, in trillionths of a millisecond, or none if it has no handicap.

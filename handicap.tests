@@ -433,3 +433,117 @@ test "no raw time or fixed allowance is too large" {
     problem: :adjusted_time_not_positive,
   }
 }
+
+fn entered(bow: Int, category: Str, boat_class: Str, raw_ms: Int) -> Crew {
+  Crew { bow, category, boat_class, raw_ms }
+}
+
+test "a table that ignores capitals ranks crews as they were entered, and the original refuses" {
+  original = Table.from_rows(two_lists)
+  handicaps = original.ignoring_capitals()
+  crews = [
+    entered(1, "d", "4X", 1_094_424),
+    entered(2, "A", "1X", 1_200_004),
+    entered(3, "a", "4x", 1_010_000),
+  ]
+
+  expect lines_by(crews, handicaps) == [(1, 3, 1199_17), (2, 1, 1200_00), (2, 2, 1200_00)]
+  expect rank(crews, handicaps).map(line => line.crew) == [crews[2], crews[0], crews[1]]
+  expect handicaps.length_m() is none
+  expect rank(crews, original) fails InvalidCrew { bow: 1, problem: :no_handicap }
+}
+
+test "a pair's row applies alone whatever the capitals, and is read back as it was spelled" {
+  handicaps = Table.from_rows(two_lists + [own_row]).ignoring_capitals()
+  crews = [entered(1, "d", "4X", 1_094_424), entered(2, "D", "4x", 1_094_425)]
+  expect lines_by(crews, handicaps) == [(1, 1, 1084_42), (2, 2, 1084_43)]
+  expect handicaps.rows_for("d", "4X") == [own_row]
+  expect handicaps.allowance_ms("d", "4X") == 10_000
+}
+
+test "a pair's row in other capitals applies ahead of two lists that match exactly" {
+  own = Row { ..own_row, scope: :pair("d", "4X") }
+  handicaps = Table.from_rows(two_lists + [own]).ignoring_capitals()
+  expect handicaps.rows_for("D", "4x") == [own]
+  expect adjusted_hundredths(quad(1, "D", 1_094_424), handicaps) == 1084_42
+}
+
+test "a table of fixed allowances can ignore capitals, but not spaces" {
+  handicaps = Table.new([row("Mixed D", "2x", 13_200)]).ignoring_capitals()
+  expect adjusted_hundredths(entered(1, "MIXED d", "2X", 243_204), handicaps) == 230_00
+  expect adjusted_hundredths(entered(1, "MixedD", "2x", 243_204), handicaps) fails InvalidCrew {
+    bow: 1,
+    problem: :no_handicap,
+  }
+}
+
+test "letters beyond a to z must match exactly, and asking a second time changes nothing" {
+  rows = [
+    per_1000m(:category("Élite"), 13_250),
+    Row { scope: :boat_class("4X"), factor_millionths: 1_187_300, allowance_ms: -2_000 },
+  ]
+
+  once = Table.from_rows(rows, 5_000).ignoring_capitals()
+  handicaps = each(once, once.ignoring_capitals())
+  expect adjusted_hundredths(quad(1, "ÉLITE", 1_050_000), handicaps) == 1182_42
+  expect handicaps.rows_for("ÉLITE", "4x") == rows
+  expect handicaps.length_m() == 5_000
+  expect adjusted_hundredths(quad(1, "élite", 1_050_000), handicaps) fails InvalidCrew {
+    bow: 1,
+    problem: :no_handicap,
+  }
+}
+
+test "a category and a class stay unrelated when capitals are ignored" {
+  rows = [factor(:category("x"), 900_000), factor(:boat_class("X"), 1_100_000)]
+  handicaps = Table.from_rows(rows).ignoring_capitals()
+  expect adjusted_hundredths(entered(1, "X", "x", 1_000_000), handicaps) == 990_00
+  expect adjusted_hundredths(entered(1, "X", "1x", 1_000_000), handicaps) fails InvalidCrew {
+    bow: 1,
+    problem: :no_handicap,
+  }
+}
+
+fn two_spellings() -> (Scope, Scope) {
+  each(
+    (Scope.category("D"), Scope.category("d")),
+    (:boat_class("4X"), :boat_class("4x")),
+    (:pair("D", "4X"), :pair("D", "4x")),
+    (:pair("D", "4x"), :pair("d", "4X")),
+  )
+}
+
+test "rows that differ only in capitals are refused if any part differs" {
+  (scope, other) = two_spellings()
+  differing =
+    each(factor(other, 1_000_001), per_1000m(other, 1), Row { scope: other, allowance_ms: 1 })
+  rows: List<Row> = [Row { scope }, differing]
+  expect Table.from_rows(rows, 1_000).ignoring_capitals() fails bad
+    and bad == ConflictingSpellings { scope, other }
+  expect Table.from_rows(rows.reversed(), 1_000).ignoring_capitals() fails bad
+    and bad == ConflictingSpellings { scope: other, other: scope }
+}
+
+test "a refusal to ignore capitals names both spellings, and the original still works" {
+  original = Table.new([row("D", "1x", 5), row("d", "1x", 6)])
+  expect original.ignoring_capitals() fails bad
+    and "{bad}"
+      == "category D, class 1x and category d, class 1x differ only in capitals, but have different "
+        + "handicaps"
+  expect original.allowance_ms("D", "1x") == 5 and original.allowance_ms("d", "1x") == 6
+}
+
+test "rows that differ only in capitals and agree apply once, and are read back one way" {
+  (first, second) = two_spellings()
+  rows = [factor(first, 900_000), factor(second, 900_000)] + match first {
+    :pair(_, _) => List<Row>()
+    :category(_) => [Row { scope: :boat_class("4x") }]
+    :boat_class(_) => [Row { scope: :category("D") }]
+  }
+
+  handicaps = Table.from_rows(each(rows, rows.reversed())).ignoring_capitals()
+  crew = entered(1, each("D", "d"), each("4X", "4x"), 1_000_000)
+  expect adjusted_hundredths(crew, handicaps) == 900_00
+  read_back = handicaps.rows_for(crew.category, crew.boat_class)
+  expect read_back.has(rows[0]) and not read_back.has(rows[1])
+}
