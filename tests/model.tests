@@ -1,7 +1,7 @@
 // Compares the package, as its users see it, with a slow model that's written from the rules.
 import handicap {
-  ConflictingHandicaps, Crew, DuplicateBow, Fault, Handicap, InvalidCrew, InvalidLength, InvalidRow,
-  Problem, Row, Scope, Standing, Table, rank,
+  ConflictingHandicaps, ConflictingSpellings, Crew, DuplicateBow, Fault, Handicap, InvalidCrew,
+  InvalidLength, InvalidRow, Problem, Row, Scope, Standing, Table, rank,
 }
 import random
 
@@ -35,7 +35,7 @@ fn model_allowance(category: Str, boat_class: Str, rows: [Handicap]) -> Int? {
 }
 
 // What an organizer gives, before anything is checked.
-type Regatta { rows: List<Row>, length_m: Int? = none }
+type Regatta { rows: List<Row>, length_m: Int? = none, ignores_capitals: Bool = false }
 
 fn regatta_of(handicaps: [Handicap]) -> Regatta {
   Regatta {
@@ -46,13 +46,39 @@ fn regatta_of(handicaps: [Handicap]) -> Regatta {
   }
 }
 
+const small_letters = "abcdefghijklmnopqrstuvwxyz"
+const capitals = "ABCDEFGHIJKLMNOPQRSTUVWXYZ"
+
+fn model_reading(label: Str) -> List<u8> {
+  label.bytes.map(byte => if small_letters.find(byte) is some(at) { capitals[at] } else { byte })
+}
+
+fn model_same_label(a: Str, b: Str) -> Bool { model_reading(a) == model_reading(b) }
+
+fn model_same_scope(a: Scope, b: Scope) -> Bool {
+  match (a, b) {
+    (:pair(w, x), :pair(y, z)) => model_same_label(w, y) and model_same_label(x, z)
+    (:category(x), :category(y)) | (:boat_class(x), :boat_class(y)) => model_same_label(x, y)
+    else => false
+  }
+}
+
+// Of several spellings, this gives the one with a capital where they first differ.
+fn model_row_ignoring_capitals(scope: Scope, rows: [Row]) -> Row? {
+  matching = rows.filter(row => model_same_scope(row.scope, scope))
+  matching.min_by(row => "{row.scope}").map(row => copy row)
+}
+
+fn model_row(scope: Scope, regatta: Regatta) -> Row? {
+  if regatta.ignores_capitals { return model_row_ignoring_capitals(scope, regatta.rows) }
+  regatta.rows.first_where(row => row.scope == scope).map(row => copy row)
+}
+
 fn model_rows(crew: Crew, regatta: Regatta) -> List<Row> {
   pair: List<Scope> = [:pair(crew.category, crew.boat_class)]
   lists: List<Scope> = [:category(crew.category), :boat_class(crew.boat_class)]
   for wanted in [pair, lists] {
-    found = wanted.filter_map(
-      scope => regatta.rows.first_where(row => row.scope == scope).map(row => copy row)
-    )
+    found = wanted.filter_map(scope => model_row(scope, regatta))
     if found.size == wanted.size { return found }
   }
 
@@ -121,6 +147,7 @@ type Outcome =
   | conflict(ConflictingHandicaps)
   | bad_length(InvalidLength)
   | bad_row(InvalidRow)
+  | spellings(ConflictingSpellings)
   | repeat(DuplicateBow)
   | bad(InvalidCrew)
 
@@ -129,11 +156,17 @@ fn outcome(crews: [Crew], rows: [Handicap]) -> Outcome {
   race_outcome(crews, handicaps)
 }
 
+fn table_of(regatta: Regatta) -> Table {
+  handicaps = Table.from_rows(regatta.rows, regatta.length_m)
+  if regatta.ignores_capitals { handicaps.ignoring_capitals() } else { handicaps }
+}
+
 fn regatta_outcome(crews: [Crew], regatta: Regatta) -> Outcome {
-  handicaps = Table.from_rows(regatta.rows, regatta.length_m) catch failure {
+  handicaps = table_of(regatta) catch failure {
     return match failure {
       InvalidLength(bad) => :bad_length(bad)
       InvalidRow(bad) => :bad_row(bad)
+      ConflictingSpellings(bad) => :spellings(bad)
     }
   }
 
@@ -183,6 +216,15 @@ fn model_regatta_outcome(crews: [Crew], regatta: Regatta) -> Outcome {
   for at, row in regatta.rows {
     if model_fault(row, regatta.rows[..at], regatta.length_m) is some(fault) {
       return :bad_row(InvalidRow { scope: row.scope, fault })
+    }
+  }
+
+  if regatta.ignores_capitals {
+    for at, row in regatta.rows {
+      earlier = model_row_ignoring_capitals(row.scope, regatta.rows[..at]) else continue
+      if earlier != Row { ..row, scope: earlier.scope } {
+        return :spellings(ConflictingSpellings { scope: earlier.scope, other: row.scope })
+      }
     }
   }
 
@@ -364,6 +406,94 @@ test "every table of three rows, of each scope and with each fault, agrees with 
         }
       }
     }
+  }
+}
+
+test "every table of three rows, in each spelling, agrees with the model" {
+  labels: List<Text> = ["D", "d"]
+  var spelled = List<Scope>(), crews = List<Crew>()
+  for category in labels {
+    spelled.extend([:category(category), :boat_class(category)])
+    for boat_class in labels {
+      spelled.push(:pair(category, boat_class))
+      crews.push(Crew { bow: crews.size, category, boat_class, raw_ms: 240_000 })
+    }
+  }
+
+  choices = spelled.flat_map(scope => [0, 10].map(allowance_ms => Row { scope, allowance_ms }))
+  ignores_capitals = each(false, true)
+  for a in choices {
+    for b in choices {
+      for c in choices {
+        regatta = Regatta { rows: [a, b, c], ignores_capitals }
+        expect regatta_outcome(crews, regatta) == model_regatta_outcome(crews, regatta)
+
+        handicaps = table_of(regatta) catch _ { continue }  // The refusal was compared above.
+        for crew in crews {
+          expect handicaps.rows_for(crew.category, crew.boat_class) == model_rows(crew, regatta)
+        }
+      }
+    }
+  }
+}
+
+test "any two characters match in a label just when the model says that they do" {
+  // Unicode's own rules would also pair each of the last five with another of these.
+  labels = List.filled_by(128, code => "4{Char(u8(code))}") + ["4É", "4é", "4ı", "4ſ", "4\u{212A}"]
+  for spelled in labels {
+    regatta = Regatta { rows: [Row { scope: :pair(spelled, spelled) }], ignores_capitals: true }
+    handicaps = table_of(regatta)
+    for entered in labels {
+      is_match = model_same_label(entered, spelled)
+      expect (handicaps.allowance_ms(entered, spelled) is not none) == is_match
+      expect (handicaps.allowance_ms(spelled, entered) is not none) == is_match
+    }
+  }
+}
+
+fn respelled(label: Str, edit rng: random.Rng) -> Text {
+  var text = ""
+  for letter in label.chars {
+    text.add(if rng.below(2) == 0 { "{letter}".upper_ascii() } else { "{letter}".lower_ascii() })
+  }
+
+  text
+}
+
+test "a race that's entered in any capitals gets the times and places of the exact one" (
+  entries: List<Entry>,
+  allowances: [Allowance; 4],
+  seed: Int,
+) {
+  var rng = random.new(seed)
+  crews = List.filled_by(entries.size, at => crew_of(at, entries[at]))
+  retyped = crews.map(crew => Crew {
+    ..crew,
+    category: respelled(crew.category, edit rng),
+    boat_class: respelled(crew.boat_class, edit rng),
+  })
+
+  rows = rows_of(allowances)
+  expect rank(retyped, Table.new(rows).ignoring_capitals())
+    == model_ranking(crews, regatta_of(rows))
+      .map(standing => Standing { ..standing, crew: retyped[standing.crew.bow] })
+}
+
+test "a table far larger than any regatta's ignores capitals, and each crew gets its own row" {
+  // At this size, comparing each row with every other row or crew runs past a test's limit.
+  size = 200_000
+  rows = List.filled_by(size, at => Row { scope: :pair("d{at}", "4X"), allowance_ms: 10 * at })
+  crews = List.filled_by(size, at => Crew {
+    bow: at,
+    category: "D{at}",
+    boat_class: "4x",
+    raw_ms: 10 * size,
+  })
+
+  standings = rank(crews, Table.from_rows(rows).ignoring_capitals())
+  expect standings.size == size
+  for at, standing in standings {
+    expect standing.crew.bow == size - 1 - at and standing.adjusted_hundredths == at + 1
   }
 }
 
