@@ -83,6 +83,7 @@ pub fn Table.from_rows(rows: [Row], length_m: Int? = none) -> Table
     fails InvalidLength | InvalidRow {
   claim succeeds == (is_valid_length(length_m) and are_valid_before(rows.size, rows, length_m))
   claim if succeeds { result.length_m() == length_m and result.has_just(rows) }
+  claim if succeeds { result.compares_exactly() }
   claim if fails InvalidLength(bad) { length_m == bad.length_m and not is_valid_length(length_m) }
   claim if fails InvalidRow(bad) {
     is_valid_length(length_m) and any at, row in rows {
@@ -153,6 +154,8 @@ pub spec fn Table.has_just(self, rows: [Row]) -> Bool {
   }
 }
 
+pub spec fn Table.compares_exactly(self) -> Bool { @spellings is none }
+
 // Two rows give different allowances to the same category and class.
 pub data ConflictingHandicaps { category: Text, boat_class: Text }
 
@@ -186,6 +189,8 @@ pub fn Table.new(rows: [Handicap]) -> Table fails ConflictingHandicaps {
   claim if succeeds {
     result.length_m() is none and result.has_just(rows.map(row => as_row(row)))
   }
+
+  claim if succeeds { result.compares_exactly() }
 
   claim if fails named {
     any at, row in rows {
@@ -231,8 +236,25 @@ ConflictingSpellings is Shown {
 // Returns a table with the same handicaps and length, which reads a to z as A to Z when it matches
 // labels. Rows that then conflict are refused, since choosing one would be a guess.
 pub fn Table.ignoring_capitals(self) -> Table fails ConflictingSpellings {
+  claim fails == any a: Scope, b: Scope { @has_conflicting_spellings(a, b) }
+  claim if fails bad { @has_conflicting_spellings(bad.scope, bad.other) }
+  claim if succeeds {
+    not result.compares_exactly() and result.has_same_handicaps(self)
+  }
+
+  claim if succeeds { result.finds_the_least_spellings() }
+
   var spellings = Map<Scope, Scope>()
   for scope, parts in @parts {
+    invariant every key, kept in spellings { @parts.has(kept) and in_capitals(kept) == key }
+    invariant every done, done_parts in @parts {
+      if not _rest.has(done) {
+        spellings.get(in_capitals(done)) is some(kept)
+          and @parts.get(kept) == done_parts
+          and labels_of(kept) <= labels_of(done)
+      }
+    }
+
     key = in_capitals(scope)
     if spellings.get(key) is some(kept) {
       if @parts[kept] != parts { fail ConflictingSpellings { scope: kept, other: scope } }
@@ -261,6 +283,29 @@ fn labels_of(scope: Scope) -> (Str, Str) {
     :category(category) => (category, "")
     :boat_class(boat_class) => ("", boat_class)
   }
+}
+
+pub spec fn Table.has_conflicting_spellings(self, a: Scope, b: Scope) -> Bool {
+  in_capitals(a) == in_capitals(b)
+    and @row(a) is some(a_row)
+    and @row(b) is some(b_row)
+    and a_row != Row { ..b_row, scope: a }
+}
+
+pub spec fn Table.has_same_handicaps(self, other: Table) -> Bool {
+  @length == other.length and identical(@parts, other.parts)
+}
+
+// Each spelling leads to a row that differs from it only in capitals, and every row is led to
+// or has the same numbers as a lesser spelling that is.
+pub spec fn Table.finds_the_least_spellings(self) -> Bool {
+  @spellings is some(spellings)
+    and every key, kept in spellings { @parts.has(kept) and in_capitals(kept) == key }
+    and every scope, parts in @parts {
+      spellings.get(in_capitals(scope)) is some(kept)
+        and @parts.get(kept) == parts
+        and labels_of(kept) <= labels_of(scope)
+    }
 }
 
 // Returns none unless this pair has its own row, and a fixed allowance is the whole of it.
