@@ -5,7 +5,7 @@
 must be proved
 
 import ./handicap {
-  Crew, Handicap, InvalidCrew, Row, Standing, Table, adjusted_hundredths, exact_time,
+  Crew, Handicap, InvalidCrew, Row, Scope, Standing, Table, adjusted_hundredths, exact_time,
   is_listed_before, is_ranking, count_faster, rank,
 }
 
@@ -254,6 +254,127 @@ pub proof fn order_of_rows_is_ignored(crews: [Crew], rows: [Row], shuffled: [Row
       same_handicaps_rank_alike(crews, handicaps, reordered)
     }
   }
+}
+
+// The rules for ignoring capitals are put in terms of letters, and not of the package's own way of
+// matching them.
+spec fn as_capital(byte: u8) -> Int {
+  if 'a' <= byte <= 'z' { byte - 32 } else { byte }
+}
+
+spec fn same_letters(a: Text, b: Text) -> Bool {
+  a.size == b.size and every at in 0..a.size { as_capital(a[at]) == as_capital(b[at]) }
+}
+
+proof fn same_letters_have_the_same_capitals(a: Text, b: Text) {
+  claim same_letters(a, b) == (a.upper_ascii() == b.upper_ascii())
+}
+
+spec fn is_retyped(a: Crew, b: Crew) -> Bool {
+  a.bow == b.bow
+    and a.raw_ms == b.raw_ms
+    and same_letters(a.category, b.category)
+    and same_letters(a.boat_class, b.boat_class)
+}
+
+pub proof fn capitals_never_change_a_time(crew: Crew, retyped: Crew, handicaps: Table) {
+  require not handicaps.compares_exactly(), is_retyped(crew, retyped)
+
+  claim exact_time(crew, handicaps) == exact_time(retyped, handicaps)
+  claim if adjusted_hundredths(crew, handicaps) returns time {
+    adjusted_hundredths(retyped, handicaps) == time
+  }
+
+  claim handicaps.rows_for(crew.category, crew.boat_class)
+    == handicaps.rows_for(retyped.category, retyped.boat_class)
+  claim handicaps.allowance_ms(crew.category, crew.boat_class)
+    == handicaps.allowance_ms(retyped.category, retyped.boat_class)
+
+  same_letters_have_the_same_capitals(crew.category, retyped.category)
+  same_letters_have_the_same_capitals(crew.boat_class, retyped.boat_class)
+}
+
+pub proof fn capitals_never_change_a_place(crews: [Crew], retyped: [Crew], handicaps: Table) {
+  require not handicaps.compares_exactly()
+  require crews.size == retyped.size, every at, crew in crews { is_retyped(crew, retyped[at]) }
+
+  claim (rank(crews, handicaps) succeeds) == (rank(retyped, handicaps) succeeds)
+  claim if rank(crews, handicaps) returns standings and rank(retyped, handicaps) returns others {
+    every a in standings {
+      every b in others {
+        if a.crew.bow == b.crew.bow {
+          a.adjusted_hundredths == b.adjusted_hundredths and a.place == b.place
+        }
+      }
+    }
+  }
+
+  prove every at in 0..crews.size {
+    exact_time(crews[at], handicaps) == exact_time(retyped[at], handicaps)
+  } by {
+    capitals_never_change_a_time(crews[at], retyped[at], handicaps)
+  }
+
+  if rank(crews, handicaps) returns standings and rank(retyped, handicaps) returns others {
+    same_times_earn_the_same_places(standings, others, crews, retyped, handicaps)
+  }
+}
+
+proof fn same_times_earn_the_same_places(
+  standings: [Standing],
+  others: [Standing],
+  crews: [Crew],
+  retyped: [Crew],
+  handicaps: Table,
+) {
+  require is_ranking(standings, crews, handicaps), is_ranking(others, retyped, handicaps)
+  require crews.all_distinct(crew => crew.bow), crews.size == retyped.size
+  require every at, crew in crews {
+    crew.bow == retyped[at].bow and time_of(crew, handicaps) == time_of(retyped[at], handicaps)
+  }
+
+  claim every a in standings {
+    every b in others {
+      if a.crew.bow == b.crew.bow {
+        a.adjusted_hundredths == b.adjusted_hundredths and a.place == b.place
+      }
+    }
+  }
+
+  places_follow_from_times(standings, crews, handicaps)
+  places_follow_from_times(others, retyped, handicaps)
+  prove identical(times_of(crews, handicaps), times_of(retyped, handicaps))
+}
+
+spec fn times_of(crews: [Crew], handicaps: Table) -> [Int] {
+  crews.map(crew => time_of(crew, handicaps))
+}
+
+proof fn places_follow_from_times(standings: [Standing], crews: [Crew], handicaps: Table) {
+  require is_ranking(standings, crews, handicaps)
+
+  claim every standing in standings {
+    crews.has(standing.crew) and standing.adjusted_hundredths == time_of(standing.crew, handicaps)
+  }
+
+  claim every standing in standings {
+    standing.place
+      == 1 + times_of(crews, handicaps).count(time => time < standing.adjusted_hundredths)
+  }
+
+  prove every standing in standings {
+    standing.adjusted_hundredths == time_of(standing.crew, handicaps)
+  }
+
+  listed = standings.map(standing => standing.crew)
+  times = standings.map(standing => standing.adjusted_hundredths)
+  prove identical(times, times_of(listed, handicaps))
+  permutation_map(listed, crews, crew => time_of(crew, handicaps))
+  prove is_permutation(times, times_of(crews, handicaps))
+}
+
+pub proof fn asking_again_changes_nothing(original: Table) {
+  claim if original.ignoring_capitals() returns once { agree(once.ignoring_capitals(), once) }
 }
 
 spec fn agree(a: Table, b: Table) -> Bool {
