@@ -269,7 +269,7 @@ pub fn Table.ignoring_capitals(self) -> Table fails ConflictingSpellings {
   Table { ..self, spellings }
 }
 
-fn in_capitals(scope: Scope) -> Scope {
+internal fn in_capitals(scope: Scope) -> Scope {
   match scope {
     :pair(category, boat_class) => :pair(category.upper_ascii(), boat_class.upper_ascii())
     :category(category) => :category(category.upper_ascii())
@@ -296,8 +296,8 @@ pub spec fn Table.has_same_handicaps(self, other: Table) -> Bool {
   @length == other.length and identical(@parts, other.parts)
 }
 
-// Each spelling leads to a row that differs from it only in capitals, and every row is led to
-// or has the same numbers as a lesser spelling that is.
+// The rows that differ only in capitals have the same numbers, and the one that's found has the
+// least spelling of them. Nothing else is found.
 pub spec fn Table.finds_the_least_spellings(self) -> Bool {
   @spellings is some(spellings)
     and every key, kept in spellings { @parts.has(kept) and in_capitals(kept) == key }
@@ -334,7 +334,7 @@ pub fn Table.rows_for(self, category: Str, boat_class: Str) -> List<Row> {
   [for_category, for_class]
 }
 
-fn Table.row_matching(self, scope: Scope) -> Row? {
+internal fn Table.row_matching(self, scope: Scope) -> Row? {
   spellings = @spellings else return @row(scope)
   @row(try spellings.get(in_capitals(scope)))
 }

@@ -6,7 +6,7 @@ must be proved
 
 import ./handicap {
   Crew, Handicap, InvalidCrew, Row, Scope, Standing, Table, adjusted_hundredths, exact_time,
-  is_listed_before, is_ranking, count_faster, rank,
+  in_capitals, is_listed_before, is_ranking, count_faster, rank,
 }
 
 spec fn same_category_and_class(a: Crew, b: Crew) -> Bool {
@@ -294,6 +294,27 @@ pub proof fn capitals_never_change_a_time(crew: Crew, retyped: Crew, handicaps: 
   same_letters_have_the_same_capitals(crew.boat_class, retyped.boat_class)
 }
 
+// Crews whose labels differ only in capitals are in one category and class.
+pub proof fn faster_is_never_placed_worse_in_any_capitals(crews: [Crew], handicaps: Table) {
+  require not handicaps.compares_exactly()
+
+  claim if rank(crews, handicaps) returns standings {
+    every a in standings {
+      every b in standings {
+        if same_letters(a.crew.category, b.crew.category)
+            and same_letters(a.crew.boat_class, b.crew.boat_class)
+            and a.crew.raw_ms <= b.crew.raw_ms {
+          a.adjusted_hundredths <= b.adjusted_hundredths and a.place <= b.place
+        }
+      }
+    }
+  }
+
+  prove every a: Text, b: Text { same_letters(a, b) == (a.upper_ascii() == b.upper_ascii()) } by {
+    same_letters_have_the_same_capitals(a, b)
+  }
+}
+
 pub proof fn capitals_never_change_a_place(crews: [Crew], retyped: [Crew], handicaps: Table) {
   require not handicaps.compares_exactly()
   require crews.size == retyped.size, every at, crew in crews { is_retyped(crew, retyped[at]) }
@@ -371,6 +392,121 @@ proof fn places_follow_from_times(standings: [Standing], crews: [Crew], handicap
   prove identical(times, times_of(listed, handicaps))
   permutation_map(listed, crews, crew => time_of(crew, handicaps))
   prove is_permutation(times, times_of(crews, handicaps))
+}
+
+spec fn same_scope(a: Scope, b: Scope) -> Bool {
+  match (a, b) {
+    (:pair(w, x), :pair(y, z)) => same_letters(w, y) and same_letters(x, z)
+    (:category(x), :category(y)) | (:boat_class(x), :boat_class(y)) => same_letters(x, y)
+    else => false
+  }
+}
+
+proof fn same_scopes_have_the_same_capitals() {
+  claim every a: Scope, b: Scope { same_scope(a, b) == (in_capitals(a) == in_capitals(b)) }
+
+  prove every a: Text, b: Text { same_letters(a, b) == (a.upper_ascii() == b.upper_ascii()) } by {
+    same_letters_have_the_same_capitals(a, b)
+  }
+}
+
+spec fn same_numbers(a: Row, b: Row) -> Bool { a == Row { ..b, scope: a.scope } }
+
+spec fn has_row_like(scope: Scope, rows: [Row]) -> Bool {
+  any row in rows { same_scope(row.scope, scope) }
+}
+
+// This is one of the organizer's rows for the scope, and all of those have its numbers.
+spec fn is_row_like(found: Row, scope: Scope, rows: [Row]) -> Bool {
+  rows.has(found) and same_scope(found.scope, scope) and every row in rows {
+    if same_scope(row.scope, scope) { same_numbers(row, found) }
+  }
+}
+
+// `Table.new` and `Table.from_rows` both claim `has_just`, so this covers a table from either.
+pub proof fn only_capitals_are_overlooked(crew: Crew, rows: [Row], original: Table) {
+  require original.has_just(rows)
+
+  spec pair = Scope.pair(crew.category, crew.boat_class)
+  spec category = Scope.category(crew.category)
+  spec boat_class = Scope.boat_class(crew.boat_class)
+
+  claim if original.ignoring_capitals() returns handicaps {
+    found = handicaps.rows_for(crew.category, crew.boat_class)
+    handicaps.length_m() == original.length_m()
+      and if has_row_like(pair, rows) {
+        found is [own] and is_row_like(own, pair, rows)
+      } else if has_row_like(category, rows) and has_row_like(boat_class, rows) {
+        found is [a, b] and is_row_like(a, category, rows) and is_row_like(b, boat_class, rows)
+      } else {
+        found.is_empty()
+      }
+  }
+
+  if original.ignoring_capitals() returns handicaps {
+    finds_a_row_like(pair, rows, handicaps)
+    finds_a_row_like(category, rows, handicaps)
+    finds_a_row_like(boat_class, rows, handicaps)
+  }
+}
+
+proof fn finds_a_row_like(scope: Scope, rows: [Row], handicaps: Table) {
+  require handicaps.has_just(rows), handicaps.finds_the_least_spellings()
+
+  claim (handicaps.row_matching(scope) is not none) == has_row_like(scope, rows)
+  claim if handicaps.row_matching(scope) is some(found) { is_row_like(found, scope, rows) }
+
+  same_scopes_have_the_same_capitals()
+}
+
+pub proof fn only_rows_that_would_conflict_are_refused(rows: [Row], original: Table) {
+  require original.has_just(rows)
+
+  claim (original.ignoring_capitals() succeeds) == every a in rows {
+    every b in rows {
+      if same_scope(a.scope, b.scope) { same_numbers(a, b) }
+    }
+  }
+
+  same_scopes_have_the_same_capitals()
+}
+
+pub proof fn ignoring_capitals_ignores_the_order_of_rows(
+  crews: [Crew],
+  rows: [Row],
+  shuffled: [Row],
+  a: Table,
+  b: Table,
+) {
+  require is_permutation(rows, shuffled), a.has_just(rows), b.has_just(shuffled)
+  require a.length_m() == b.length_m()
+
+  claim (a.ignoring_capitals() succeeds) == (b.ignoring_capitals() succeeds)
+  claim if a.ignoring_capitals() returns handicaps { agree(handicaps, b.ignoring_capitals()) }
+  claim if a.ignoring_capitals() returns handicaps and rank(crews, handicaps) returns standings {
+    rank(crews, b.ignoring_capitals()) == standings
+  }
+
+  claim if a.ignoring_capitals() returns handicaps and rank(crews, handicaps) fails refusal {
+    rank(crews, b.ignoring_capitals()) fails other and other == refusal
+  }
+
+  if a.ignoring_capitals() returns handicaps and b.ignoring_capitals() returns reordered {
+    prove every scope: Scope {
+      handicaps.row_matching(scope) == reordered.row_matching(scope)
+    } by {
+      only_one_spelling_is_least(scope, rows, handicaps, reordered)
+    }
+
+    same_handicaps_rank_alike(crews, handicaps, reordered)
+  }
+}
+
+proof fn only_one_spelling_is_least(scope: Scope, rows: [Row], a: Table, b: Table) {
+  require a.has_just(rows), a.finds_the_least_spellings()
+  require b.has_just(rows), b.finds_the_least_spellings()
+
+  claim a.row_matching(scope) == b.row_matching(scope)
 }
 
 pub proof fn asking_again_changes_nothing(original: Table) {
