@@ -404,10 +404,6 @@ spec fn same_scope(a: Scope, b: Scope) -> Bool {
 
 proof fn same_scopes_have_the_same_capitals() {
   claim every a: Scope, b: Scope { same_scope(a, b) == (in_capitals(a) == in_capitals(b)) }
-
-  prove every a: Text, b: Text { same_letters(a, b) == (a.upper_ascii() == b.upper_ascii()) } by {
-    same_letters_have_the_same_capitals(a, b)
-  }
 }
 
 spec fn same_numbers(a: Row, b: Row) -> Bool { a == Row { ..b, scope: a.scope } }
