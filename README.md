@@ -37,7 +37,7 @@ That prints each place, bow number and adjusted time, in hundredths of a second:
 
 demo/main.stet is a longer example, which prints times as 3:50.00.
 
-Each `Handicap` is a fixed allowance in milliseconds for one pair of age category and boat class. It's taken off the raw time, and a negative one adds time. Categories and classes are your own labels, and are compared exactly, so "D" isn't "d".
+Each `Handicap` is a fixed allowance in milliseconds for one pair of age category and boat class. It's taken off the raw time, and a negative one adds time. Categories and classes are your own labels, and are compared exactly, so "D" isn't "d", unless you [ask to ignore capitals](#ignoring-capitals).
 
 Leave out crews that didn't finish. **Vetting times is your job:** there's no shortest believable time, so a timing glitch of 1 ms can win a race.
 
@@ -91,11 +91,39 @@ A row's scope is `:pair(category, boat_class)`, `:category(category)` or `:boat_
 
 The adjusted time is the raw time multiplied by each factor that applies, less each allowance that applies, so factors never scale allowances. Bow 2 gets 1,050,000 × 1.1873 - 13,250 × 5 = 1,180,415 ms. That's rounded once, to hundredths, with halves going up.
 
+## Ignoring capitals
+If clubs write d for D, or 4X for 4x, ask a table of either kind for one that ignores capitals:
+
+```stet
+import regatta/handicap { Crew, Handicap, Table }
+
+fn main() {
+  exact = Table.new([Handicap { category: "D", boat_class: "4x", allowance_ms: 10_000 }])
+  handicaps = exact.ignoring_capitals()
+
+  crews = [Crew { bow: 1, category: "d", boat_class: "4X", raw_ms: 1_094_424 }]
+  for standing in handicap.rank(crews, handicaps) {
+    crew = standing.crew
+    scope = handicaps.rows_for(crew.category, crew.boat_class)[0].scope
+    Console.print("{crew.category} {crew.boat_class}, {standing.adjusted_hundredths}, by {scope}")
+  }
+}
+```
+
+That prints the crew's labels as they were entered, and the row's as the organizer spelled them:
+
+    d 4X, 108442, by category D, class 4x
+
+The new table has the same handicaps and length, and can be used wherever a table can. It reads a to z as A to Z, in categories and classes and in all three kinds of row. Spaces, punctuation and other letters, such as é and É, must still match exactly. The original table still compares labels exactly, and asking the new one again changes nothing.
+
+**Asking can fail.** Two rows whose labels differ only in capitals, such as categories D and d, would be for the same crews. If they differ in any part, the call fails with `ConflictingSpellings`, which names both, even if no crew uses them. If they agree, they count as one row, and the spelling with a capital where they first differ is read back.
+
 ## The calls
 | Call | What it returns | It fails with |
 |-|-|-|
 | `Table.new(rows)` | A table of fixed allowances, with no length | `ConflictingHandicaps`, if two rows give one category and class different allowances |
 | `Table.from_rows(rows, length_m)` | A table of published rows | `InvalidLength`, if the length is out of range, or else `InvalidRow`, if a row has a fault |
+| `handicaps.ignoring_capitals()` | A table with the same handicaps and length, which ignores capitals | `ConflictingSpellings`, if two rows differ only in capitals and have different handicaps |
 | `handicaps.length_m()` | The course's length, or none | |
 | `handicaps.rows_for(category, boat_class)` | The rows that apply: the pair's own, or the category's and then the class's, or an empty list if there's no handicap | |
 | `handicaps.allowance_ms(category, boat_class)` | The fixed allowance, if the pair has its own row with a factor of 1,000,000 and 0 per 1000 m, and otherwise none | |
@@ -119,13 +147,15 @@ These hold for every input. The claims are in handicap.stet and proved.stet, and
 - Across categories and classes, a crew that's ahead on handicap before rounding never gets a worse place, and one that's ahead by 10 ms or more gets a better one.
 - Crews are listed by rounded time and then by bow number, and share a place exactly when their rounded times are equal. A place is one more than the number of faster crews, as in 1, 2, 2, 4.
 - Every crew appears exactly once in the ranking, and nobody else does.
+- A table from `Table.new` or `Table.from_rows` compares labels exactly. One that ignores capitals overlooks a to z against A to Z and nothing else, keeps the handicaps and the length, and reads back rows that the organizer gave. Asking again changes nothing.
+- With a table that ignores capitals, changing the capitals in any crews' labels changes no adjusted time and no place, nor whether the race is refused.
 - Each call fails in just the cases listed above, so a valid race is never refused.
-- A refusal names a real fault. `rank` names the lowest repeated bow number, or else the invalid crew with the lowest bow number and a problem that it has. `Table.new` names the category and class of the first row that contradicts an earlier one. `Table.from_rows` names a bad length, or else the first faulty row and its first fault.
-- Reordering the crews or the table's rows doesn't change the ranking, or the failure that `rank` gives. Nor does it change whether the table is refused.
+- A refusal names a real fault. `rank` names the lowest repeated bow number, or else the invalid crew with the lowest bow number and a problem that it has. `Table.new` names the category and class of the first row that contradicts an earlier one. `Table.from_rows` names a bad length, or else the first faulty row and its first fault. `ignoring_capitals` names two rows that conflict.
+- Reordering the crews or the table's rows doesn't change the ranking, or the failure that `rank` gives. Nor does it change whether the table is refused, or which spelling is read back.
 - Every call ends, and none panics or overflows.
 
 ### Where the proofs stop
-- If a table has several faulty rows, the one that's named depends on their order.
+- If a table has several faulty rows, the one that's named depends on their order. So do the two that `ConflictingSpellings` names, and which of them comes first.
 - They take the raw times and the table as given, and can't tell that a plausible one was mistyped.
 - They assume that memory doesn't run out, and rely on the claims of Stet's standard library, which are proved separately.
 - They say nothing about how long a call takes.
@@ -133,8 +163,9 @@ These hold for every input. The claims are in handicap.stet and proved.stet, and
 ## What's only tested
 - The wording of the failures' messages.
 - What a row's parts are when they're left out.
+- That of two spellings that agree, it's the one with the capital that's read back.
 - That a program written for fixed allowances alone still builds.
-- That a field of 500,000 crews, and a table of 400,000 rows, are each handled within a test's time limit.
+- That a field of 500,000 crews, a table of 400,000 rows, and one of 200,000 that ignores capitals, are each handled within a test's time limit.
 - The demo, and the examples above, which test/readme.sh runs in a fresh project.
 
 tests/model.tests also compares rankings and refusals with a slow model that shares no logic with the package. No rule above depends on a check of the answer at run time.
