@@ -140,30 +140,45 @@ One bad crew stops the whole ranking, and the failure gives its bow number.
 
 ## What's proved
 These hold for every input. The claims are in handicap.stet and proved.stet, and `stet prove` refuses a claim in either that's only tested.
+
+Times:
 - An adjusted time is the raw time multiplied by each factor that applies, less each allowance that applies. The exact result is rounded once, to hundredths, with halves going up.
-- The rows that apply are the pair's own, or else both the category's and the class's. No crew is timed on just one of those two.
-- A table gives back the length that it was given, and the rows that apply. `allowance_ms` answers in just the case listed above, and its answer is then the whole handicap.
+- If a crew's pair has a row, only that row applies. Otherwise the crew needs both its category's row and its class's, and is never timed on just one.
+- A table gives back the length that it was given, and the rows that apply. `allowance_ms` gives an allowance just when the pair has its own row, and that allowance is the whole handicap.
+
+Places:
 - With any table, in one category and class, a crew with a faster raw time never gets a slower adjusted time, or a worse place.
 - Across categories and classes, a crew that's ahead on handicap before rounding never gets a worse place, and one that's ahead by 10 ms or more gets a better one.
 - Crews are listed by rounded time and then by bow number, and share a place exactly when their rounded times are equal. A place is one more than the number of faster crews, as in 1, 2, 2, 4.
 - Every crew appears exactly once in the ranking, and nobody else does.
-- A table from `Table.new` or `Table.from_rows` compares labels exactly. One that ignores capitals overlooks a to z against A to Z and nothing else, keeps the handicaps and the length, and reads back rows that the organizer gave. Asking again changes nothing.
-- With a table that ignores capitals, changing the capitals in any crews' labels changes no adjusted time and no place, nor whether the race is refused.
-- Each call fails in just the cases listed above, so a valid race is never refused.
-- A refusal names a real fault. `rank` names the lowest repeated bow number, or else the invalid crew with the lowest bow number and a problem that it has. `Table.new` names the category and class of the first row that contradicts an earlier one. `Table.from_rows` names a bad length, or else the first faulty row and its first fault. `ignoring_capitals` names two rows that conflict.
-- Reordering the crews or the table's rows doesn't change the ranking, or the failure that `rank` gives. Nor does it change whether the table is refused, or which spelling is read back.
+- Reordering the crews or the table's rows doesn't change the ranking, the failure that `rank` gives, or whether the table is refused.
+
+Capitals:
+- A table from `Table.new` or `Table.from_rows` compares labels exactly.
+- A table that ignores capitals reads a to z as A to Z, and overlooks nothing else. Its rows have the original's numbers, and it has the same length. Asking it to ignore capitals again changes nothing.
+- With such a table, changing the capitals in crews' labels never changes an adjusted time, a place, or whether the race is refused.
+- Such a table reads a row back as the organizer spelled it. If there are several spellings, the rows' order doesn't decide which is read back.
+
+Refusals:
+- Each call fails in just the cases listed under [The calls](#the-calls), so a valid race is never refused.
+- A refusal names a real fault:
+  - `rank` names the lowest repeated bow number, or else the invalid crew with the lowest bow number and a problem that it has.
+  - `Table.new` names the category and class of the first row that contradicts an earlier one.
+  - `Table.from_rows` names a bad length, or else the first faulty row and its first fault.
+  - `ignoring_capitals` names two rows that conflict.
 - Every call ends, and none panics or overflows.
 
 ### Where the proofs stop
-- If a table has several faulty rows, the one that's named depends on their order. So do the two that `ConflictingSpellings` names, and which of them comes first.
-- They take the raw times and the table as given, and can't tell that a plausible one was mistyped.
+- Ignoring capitals can change the time of a crew that already had one. A D 4x crew that was timed by category D and class 4x gets the pair's row instead, if there's one spelled d 4X. So recompute published results with the kind of table that gave them.
+- If a table has several faulty rows, the rows' order decides which is named. It also decides which two `ConflictingSpellings` names, and which of them comes first.
+- The proofs take the raw times and the table as given, and can't tell that a plausible one was mistyped.
 - They assume that memory doesn't run out, and rely on the claims of Stet's standard library, which are proved separately.
 - They say nothing about how long a call takes.
 
 ## What's only tested
 - The wording of the failures' messages.
 - What a row's parts are when they're left out.
-- That of two spellings that agree, it's the one with the capital that's read back.
+- That D is read back, and not d, when both have rows with the same handicap.
 - That a program written for fixed allowances alone still builds.
 - That a field of 500,000 crews, a table of 400,000 rows, and one of 200,000 that ignores capitals, are each handled within a test's time limit.
 - The demo, and the examples above, which test/readme.sh runs in a fresh project.
