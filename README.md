@@ -138,6 +138,12 @@ One bad crew stops the whole ranking, and the failure gives its bow number.
 3. `:needs_length`, if its allowance per 1000 m isn't 0 and no length was given
 4. `:conflict`, if an earlier row with the same scope differs in any part
 
+## Limits
+- **A mistyped label gives no warning.** A pair's row with a mistyped label, such as "4x " with a space, matches nobody, so the crew is timed by its category's row and its class's. Read back with `rows_for` to see which rows applied.
+- **Labels are compared as they're stored.** If an accent is stored as a separate mark, the letter under it is one of a to z, so its capitals can be ignored. It never matches the same accented letter stored as one character.
+- **Older programs build and answer as before, but can prove less.** One that was written for fixed allowances alone can no longer prove that, with any table, a timed crew has a fixed allowance.
+- **`Row` can't be saved as JSON directly.** A program that saves its table that way needs a row type of its own.
+
 ## What's proved
 These hold for every input. The claims are in handicap.stet and proved.stet, and `stet prove` refuses a claim in either that's only tested.
 
