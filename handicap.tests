@@ -547,3 +547,80 @@ test "rows that differ only in capitals and agree apply once, and are read back 
   read_back = handicaps.rows_for(crew.category, crew.boat_class)
   expect read_back.has(rows[0]) and not read_back.has(rows[1])
 }
+
+test "a pair's row with a mistyped label matches nobody, so the two lists apply" {
+  mistyped = Row { scope: each(Scope.pair("D", "4x "), :pair("4x", "D")), allowance_ms: 10_000 }
+  exact = Table.from_rows(two_lists + [mistyped])
+  handicaps = each(exact, exact.ignoring_capitals())
+  expect lines_by([quad(1, "D", 1_094_424), sculler(2, "A", 1_150_000)], handicaps)
+    == [(1, 2, 1150_00), (2, 1, 1200_00)]
+  expect handicaps.rows_for("D", "4x") == [two_lists[1], two_lists[3]]
+}
+
+test "rows that no crew uses can stop a table from ignoring capitals" {
+  original =
+    Table.from_rows(two_lists + [Row { scope: :category("M") }, factor(:category("m"), 900_000)])
+  expect original.ignoring_capitals() fails bad
+    and "{bad}" == "category M and category m differ only in capitals, but have different handicaps"
+  expect lines_by([quad(1, "D", 1_094_424), sculler(2, "A", 1_150_000)], original)
+    == [(1, 2, 1150_00), (2, 1, 1200_00)]
+}
+
+test "the spelling that's read back has a capital where they first differ" {
+  rows = [row("mixed", "2x", 13_200), row("mIXED", "2x", 13_200), row("Mixed", "2x", 13_200)]
+  handicaps = Table.new(each(rows, rows.reversed())).ignoring_capitals()
+  expect adjusted_hundredths(entered(1, "MIXED", "2X", 243_204), handicaps) == 230_00
+  expect handicaps.rows_for("MIXED", "2X")
+    == [Row { scope: :pair("Mixed", "2x"), allowance_ms: 13_200 }]
+}
+
+test "a letter under a separate accent is one of a to z, and isn't the one-character form" {
+  handicaps = Table.new([row("E\u{301}lite", "1x", 5_000)]).ignoring_capitals()
+  expect adjusted_hundredths(sculler(1, "e\u{301}lite", 240_000), handicaps) == 235_00
+  expect adjusted_hundredths(sculler(1, "\u{C9}lite", 240_000), handicaps) fails InvalidCrew {
+    bow: 1,
+    problem: :no_handicap,
+  }
+}
+
+test "all three parts of both rows apply, with one rounding at the end" {
+  rows = [
+    Row { ..factor(:category("D"), 923_500), allowance_ms_per_1000m: 2_500, allowance_ms: 1_500 },
+    Row {
+      ..factor(:boat_class("8+"), 1_250_000),
+      allowance_ms_per_1000m: -1_250,
+      allowance_ms: -403,
+    },
+  ]
+
+  // The exact times are 1,147,405.1175 ms and 1,147,403.963125 ms.
+  crews = [entered(1, "D", "8+", 1_000_004), entered(2, "D", "8+", 1_000_003)]
+  expect lines_by(crews, Table.from_rows(rows, 4_702)) == [(1, 2, 1147_40), (2, 1, 1147_41)]
+}
+
+test "zero and negative bow numbers are listed in order in a tie" {
+  crews = [
+    sculler(3, "A", 229_995),
+    sculler(0, "A", 230_000),
+    sculler(-2, "A", 230_004),
+    sculler(-7, "A", 230_005),
+  ]
+
+  expect lines_by(crews, Table.from_rows([Row { scope: :pair("A", "1x") }]))
+    == [(1, -2, 230_00), (1, 0, 230_00), (1, 3, 230_00), (4, -7, 230_01)]
+}
+
+test "a table may have no rows, and a crew with no time is still refused for that first" {
+  exact = each(Table.new([]), Table.from_rows([]))
+  handicaps = each(exact, exact.ignoring_capitals())
+  expect rank([], handicaps) == []
+  expect rank([sculler(5, "Z", 0)], handicaps) fails InvalidCrew {
+    bow: 5,
+    problem: :raw_time_not_positive,
+  }
+}
+
+test "of several contradictions, the first row that contradicts an earlier one is named" {
+  rows = [row("A", "1x", 0), row("D", "1x", 5), row("D", "1x", 6), row("A", "1x", 1)]
+  expect Table.new(rows) fails bad and "{bad}" == "category D, class 1x has two different handicaps"
+}
