@@ -1,115 +1,45 @@
-// The rules as an organizer would put them, many of which compare several calls. This file is only
+// The rules as an organizer would put them, in the order of README.md's "What's proved". A rule
+// about one call is claimed on that call, and each section says which those are. This file is only
 // here for its proofs.
+//
+// A rule is its `require` and `claim` lines. Any steps below those only guide the prover, and the
+// lemmas that they call are in proofs/lemmas.stet.
 
 // handicap.stet doesn't import this file, so its own `must be proved` doesn't reach these claims.
 must be proved
+
+part proofs/lemmas
 
 import ./handicap {
   Crew, Handicap, InvalidCrew, Row, Scope, Standing, Table, adjusted_hundredths, exact_time,
   in_capitals, is_listed_before, is_ranking, count_faster, rank,
 }
 
-spec fn same_category_and_class(a: Crew, b: Crew) -> Bool {
-  a.category == b.category and a.boat_class == b.boat_class
-}
+// ---- Terms that several sections use ----
+//
+// A rule that starts from the organizer's rows and builds its own table is put in this file's
+// terms alone. So a slip in one of the package's spec functions can't change what it says.
 
-pub proof fn faster_is_never_adjusted_slower(faster: Crew, slower: Crew, handicaps: Table) {
-  require same_category_and_class(faster, slower), faster.raw_ms <= slower.raw_ms
+// Exact times are in trillionths of a millisecond.
+const ms = 1_000_000_000_000
 
-  claim if adjusted_hundredths(faster, handicaps) returns time {
-    time <= adjusted_hundredths(slower, handicaps)
-  }
-}
-
-pub proof fn faster_is_never_placed_worse(crews: [Crew], handicaps: Table) {
-  claim if rank(crews, handicaps) returns standings {
-    every a in standings {
-      every b in standings {
-        if same_category_and_class(a.crew, b.crew) and a.crew.raw_ms <= b.crew.raw_ms {
-          a.adjusted_hundredths <= b.adjusted_hundredths and a.place <= b.place
-        }
-      }
-    }
-  }
-}
-
-pub proof fn only_equal_times_share_a_place(crews: [Crew], handicaps: Table) {
-  claim if rank(crews, handicaps) returns standings {
-    every a in standings {
-      every b in standings {
-        (a.place == b.place) == (a.adjusted_hundredths == b.adjusted_hundredths)
-      }
-    }
-  }
-}
-
-pub proof fn nobody_is_dropped_or_repeated(crews: [Crew], handicaps: Table) {
-  claim if rank(crews, handicaps) returns standings {
-    standings.size == crews.size
-      and every crew in crews { standings.map(standing => standing.crew).count_of(crew) == 1 }
-  }
-}
-
-// The next three start from the organizer's rows, and use none of handicap.stet's own terms. So a
-// slip in `Table.allowance_ms`, or in a spec function there, can't change what they say.
 spec fn is_row_for(row: Handicap, crew: Crew) -> Bool {
   row.category == crew.category and row.boat_class == crew.boat_class
 }
 
-pub proof fn each_time_comes_from_the_crews_own_row(crews: [Crew], rows: [Handicap]) {
-  claim if Table.new(rows) returns handicaps and rank(crews, handicaps) returns standings {
-    every standing in standings {
-      any row in rows {
-        is_row_for(row, standing.crew)
-          and standing.crew.raw_ms > max(0, row.allowance_ms)
-          and -5 <= standing.crew.raw_ms - row.allowance_ms - 10 * standing.adjusted_hundredths < 5
-      }
-    }
-  }
-
-  if Table.new(rows) returns handicaps and rank(crews, handicaps) returns standings {
-    prove every standing in standings {
-      handicaps.allowance_ms(standing.crew.category, standing.crew.boat_class) is some(fixed)
-        and exact_time(standing.crew, handicaps) == (standing.crew.raw_ms - fixed) * ms
-    }
-  }
+// Capitals are put in terms of letters, and not of the package's own way of matching them.
+spec fn as_capital(byte: u8) -> Int {
+  if 'a' <= byte <= 'z' { byte - 32 } else { byte }
 }
 
-// This holds across categories and classes, and however the rounding falls.
-pub proof fn nobody_loses_to_a_crew_that_they_beat(
-  crews: [Crew],
-  rows: [Handicap],
-  a_row: Handicap,
-  b_row: Handicap,
-) {
-  require rows.has(a_row), rows.has(b_row)
-
-  claim if Table.new(rows) returns handicaps and rank(crews, handicaps) returns standings {
-    every a in standings {
-      every b in standings {
-        if is_row_for(a_row, a.crew) and is_row_for(b_row, b.crew) {
-          lead_ms = (b.crew.raw_ms - b_row.allowance_ms) - (a.crew.raw_ms - a_row.allowance_ms)
-          (lead_ms < 0 or a.place <= b.place) and (lead_ms < 10 or a.place < b.place)
-        }
-      }
-    }
-  }
+spec fn same_letters(a: Text, b: Text) -> Bool {
+  a.size == b.size and every at in 0..a.size { as_capital(a[at]) == as_capital(b[at]) }
 }
 
-pub proof fn a_valid_race_is_never_refused(crews: [Crew], rows: [Handicap]) {
-  require rows.all_distinct(row => (row.category, row.boat_class))
-  require crews.all_distinct(crew => crew.bow)
-  require every crew in crews {
-    any row in rows {
-      is_row_for(row, crew) and crew.raw_ms > max(0, row.allowance_ms)
-    }
-  }
-
-  claim rank(crews, Table.new(rows)).size == crews.size
-}
-
-// The next three do the same for published rows. Times are in trillionths of a millisecond.
-const ms = 1_000_000_000_000
+// ---- Times ----
+//
+// `adjusted_hundredths` claims the formula and the rounding for any table. `Table.new`,
+// `Table.from_rows`, `Table.rows_for` and `Table.allowance_ms` claim what a table gives back.
 
 spec fn is_for_pair(row: Row, crew: Crew) -> Bool {
   row.scope == :pair(crew.category, crew.boat_class)
@@ -132,6 +62,33 @@ spec fn is_timed_at(exact: Int, crew: Crew, handicaps: Table) -> Bool {
     crew.raw_ms > 0 and exact > 0 and -5 * ms <= exact - 10 * ms * hundredths < 5 * ms
   } else {
     crew.raw_ms <= 0 or exact <= 0
+  }
+}
+
+pub proof fn each_time_comes_from_the_crews_own_row(crews: [Crew], rows: [Handicap]) {
+  claim if Table.new(rows) returns handicaps and rank(crews, handicaps) returns standings {
+    every standing in standings {
+      any row in rows {
+        is_row_for(row, standing.crew)
+          and standing.crew.raw_ms > max(0, row.allowance_ms)
+          and -5 <= standing.crew.raw_ms - row.allowance_ms - 10 * standing.adjusted_hundredths < 5
+      }
+    }
+  }
+
+  if Table.new(rows) returns handicaps and rank(crews, handicaps) returns standings {
+    prove every standing in standings {
+      handicaps.allowance_ms(standing.crew.category, standing.crew.boat_class) is some(fixed)
+        and exact_time(standing.crew, handicaps) == (standing.crew.raw_ms - fixed) * ms
+    }
+  }
+}
+
+pub proof fn a_ranking_has_each_crews_adjusted_time(crews: [Crew], handicaps: Table) {
+  claim if rank(crews, handicaps) returns standings {
+    every standing in standings {
+      standing.adjusted_hundredths == adjusted_hundredths(standing.crew, handicaps)
+    }
   }
 }
 
@@ -166,27 +123,6 @@ pub proof fn nobody_is_timed_on_half_a_handicap(crew: Crew, rows: [Row], length_
   }
 }
 
-pub proof fn a_ranking_has_each_crews_adjusted_time(crews: [Crew], handicaps: Table) {
-  claim if rank(crews, handicaps) returns standings {
-    every standing in standings {
-      standing.adjusted_hundredths == adjusted_hundredths(standing.crew, handicaps)
-    }
-  }
-}
-
-pub proof fn rounding_never_reverses_a_lead(crews: [Crew], handicaps: Table) {
-  claim if rank(crews, handicaps) returns standings {
-    every a in standings {
-      every b in standings {
-        exact_time(a.crew, handicaps) is some(a_time)
-          and exact_time(b.crew, handicaps) is some(b_time)
-          and (b_time < a_time or a.place <= b.place)
-          and (b_time < a_time + 10 * ms or a.place < b.place)
-      }
-    }
-  }
-}
-
 // A program that takes off the allowance by itself gets the same time as the package does.
 pub proof fn an_allowance_is_the_whole_handicap(crew: Crew, handicaps: Table) {
   claim if handicaps.allowance_ms(crew.category, crew.boat_class) is some(allowance_ms) {
@@ -194,104 +130,33 @@ pub proof fn an_allowance_is_the_whole_handicap(crew: Crew, handicaps: Table) {
   }
 }
 
-pub proof fn order_of_crews_is_ignored(crews: [Crew], shuffled: [Crew], handicaps: Table) {
-  require is_permutation(crews, shuffled)
+// ---- Places ----
+//
+// `rank` claims the order that crews are listed in, and that a place is one more than the number of
+// faster crews.
 
-  claim if rank(crews, handicaps) returns standings { rank(shuffled, handicaps) == standings }
-  claim if rank(crews, handicaps) fails refusal {
-    rank(shuffled, handicaps) fails other and other == refusal
+spec fn same_category_and_class(a: Crew, b: Crew) -> Bool {
+  a.category == b.category and a.boat_class == b.boat_class
+}
+
+pub proof fn faster_is_never_adjusted_slower(faster: Crew, slower: Crew, handicaps: Table) {
+  require same_category_and_class(faster, slower), faster.raw_ms <= slower.raw_ms
+
+  claim if adjusted_hundredths(faster, handicaps) returns time {
+    time <= adjusted_hundredths(slower, handicaps)
   }
+}
 
-  if rank(crews, handicaps) returns standings {
-    if rank(shuffled, handicaps) returns others {
-      only_one_ranking(standings, others, crews, handicaps)
+pub proof fn faster_is_never_placed_worse(crews: [Crew], handicaps: Table) {
+  claim if rank(crews, handicaps) returns standings {
+    every a in standings {
+      every b in standings {
+        if same_category_and_class(a.crew, b.crew) and a.crew.raw_ms <= b.crew.raw_ms {
+          a.adjusted_hundredths <= b.adjusted_hundredths and a.place <= b.place
+        }
+      }
     }
   }
-}
-
-pub proof fn order_of_handicaps_is_ignored(crews: [Crew], rows: [Handicap], shuffled: [Handicap]) {
-  require is_permutation(rows, shuffled)
-
-  claim if Table.new(rows) returns handicaps {
-    if rank(crews, handicaps) returns standings { rank(crews, Table.new(shuffled)) == standings }
-  }
-
-  claim if Table.new(rows) returns handicaps {
-    if rank(crews, handicaps) fails refusal {
-      rank(crews, Table.new(shuffled)) fails other and other == refusal
-    }
-  }
-
-  // Of several conflicts, the one that's named does depend on the order.
-  claim (Table.new(rows) succeeds) == (Table.new(shuffled) succeeds)
-
-  if Table.new(rows) returns handicaps {
-    if Table.new(shuffled) returns reordered {
-      same_handicaps_rank_alike(crews, handicaps, reordered)
-    }
-  }
-}
-
-pub proof fn order_of_rows_is_ignored(crews: [Crew], rows: [Row], shuffled: [Row], length_m: Int?) {
-  require is_permutation(rows, shuffled)
-
-  claim (Table.from_rows(rows, length_m) succeeds) == (Table.from_rows(shuffled, length_m) succeeds)
-
-  claim if Table.from_rows(rows, length_m) returns handicaps {
-    if rank(crews, handicaps) returns standings {
-      rank(crews, Table.from_rows(shuffled, length_m)) == standings
-    }
-  }
-
-  claim if Table.from_rows(rows, length_m) returns handicaps {
-    if rank(crews, handicaps) fails refusal {
-      rank(crews, Table.from_rows(shuffled, length_m)) fails other and other == refusal
-    }
-  }
-
-  if Table.from_rows(rows, length_m) returns handicaps {
-    if Table.from_rows(shuffled, length_m) returns reordered {
-      same_handicaps_rank_alike(crews, handicaps, reordered)
-    }
-  }
-}
-
-// The rules for ignoring capitals are put in terms of letters, and not of the package's own way of
-// matching them.
-spec fn as_capital(byte: u8) -> Int {
-  if 'a' <= byte <= 'z' { byte - 32 } else { byte }
-}
-
-spec fn same_letters(a: Text, b: Text) -> Bool {
-  a.size == b.size and every at in 0..a.size { as_capital(a[at]) == as_capital(b[at]) }
-}
-
-proof fn same_letters_have_the_same_capitals(a: Text, b: Text) {
-  claim same_letters(a, b) == (a.upper_ascii() == b.upper_ascii())
-}
-
-spec fn is_retyped(a: Crew, b: Crew) -> Bool {
-  a.bow == b.bow
-    and a.raw_ms == b.raw_ms
-    and same_letters(a.category, b.category)
-    and same_letters(a.boat_class, b.boat_class)
-}
-
-pub proof fn capitals_never_change_a_time(crew: Crew, retyped: Crew, handicaps: Table) {
-  require not handicaps.compares_exactly(), is_retyped(crew, retyped)
-
-  claim exact_time(crew, handicaps) == exact_time(retyped, handicaps)
-  claim if adjusted_hundredths(crew, handicaps) returns time {
-    adjusted_hundredths(retyped, handicaps) == time
-  }
-
-  claim handicaps.rows_for(crew.category, crew.boat_class)
-    == handicaps.rows_for(retyped.category, retyped.boat_class)
-  claim handicaps.allowance_ms(crew.category, crew.boat_class)
-    == handicaps.allowance_ms(retyped.category, retyped.boat_class)
-
-  same_letters_have_the_same_capitals(crew.category, retyped.category)
-  same_letters_have_the_same_capitals(crew.boat_class, retyped.boat_class)
 }
 
 // Crews whose labels differ only in capitals are in one category and class.
@@ -315,84 +180,131 @@ pub proof fn faster_is_never_placed_worse_in_any_capitals(crews: [Crew], handica
   }
 }
 
-pub proof fn capitals_never_change_a_place(crews: [Crew], retyped: [Crew], handicaps: Table) {
-  require not handicaps.compares_exactly()
-  require crews.size == retyped.size, every at, crew in crews { is_retyped(crew, retyped[at]) }
-
-  claim (rank(crews, handicaps) succeeds) == (rank(retyped, handicaps) succeeds)
-  claim if rank(crews, handicaps) returns standings and rank(retyped, handicaps) returns others {
+pub proof fn rounding_never_reverses_a_lead(crews: [Crew], handicaps: Table) {
+  claim if rank(crews, handicaps) returns standings {
     every a in standings {
-      every b in others {
-        if a.crew.bow == b.crew.bow {
-          a.adjusted_hundredths == b.adjusted_hundredths and a.place == b.place
+      every b in standings {
+        exact_time(a.crew, handicaps) is some(a_time)
+          and exact_time(b.crew, handicaps) is some(b_time)
+          and (b_time < a_time or a.place <= b.place)
+          and (b_time < a_time + 10 * ms or a.place < b.place)
+      }
+    }
+  }
+}
+
+// This holds across categories and classes, and however the rounding falls.
+pub proof fn nobody_loses_to_a_crew_that_they_beat(
+  crews: [Crew],
+  rows: [Handicap],
+  a_row: Handicap,
+  b_row: Handicap,
+) {
+  require rows.has(a_row), rows.has(b_row)
+
+  claim if Table.new(rows) returns handicaps and rank(crews, handicaps) returns standings {
+    every a in standings {
+      every b in standings {
+        if is_row_for(a_row, a.crew) and is_row_for(b_row, b.crew) {
+          lead_ms = (b.crew.raw_ms - b_row.allowance_ms) - (a.crew.raw_ms - a_row.allowance_ms)
+          (lead_ms < 0 or a.place <= b.place) and (lead_ms < 10 or a.place < b.place)
         }
       }
     }
   }
-
-  prove every at in 0..crews.size {
-    exact_time(crews[at], handicaps) == exact_time(retyped[at], handicaps)
-  } by {
-    capitals_never_change_a_time(crews[at], retyped[at], handicaps)
-  }
-
-  if rank(crews, handicaps) returns standings and rank(retyped, handicaps) returns others {
-    same_times_earn_the_same_places(standings, others, crews, retyped, handicaps)
-  }
 }
 
-proof fn same_times_earn_the_same_places(
-  standings: [Standing],
-  others: [Standing],
-  crews: [Crew],
-  retyped: [Crew],
-  handicaps: Table,
-) {
-  require is_ranking(standings, crews, handicaps), is_ranking(others, retyped, handicaps)
-  require crews.all_distinct(crew => crew.bow), crews.size == retyped.size
-  require every at, crew in crews {
-    crew.bow == retyped[at].bow and time_of(crew, handicaps) == time_of(retyped[at], handicaps)
-  }
-
-  claim every a in standings {
-    every b in others {
-      if a.crew.bow == b.crew.bow {
-        a.adjusted_hundredths == b.adjusted_hundredths and a.place == b.place
+pub proof fn only_equal_times_share_a_place(crews: [Crew], handicaps: Table) {
+  claim if rank(crews, handicaps) returns standings {
+    every a in standings {
+      every b in standings {
+        (a.place == b.place) == (a.adjusted_hundredths == b.adjusted_hundredths)
       }
     }
   }
-
-  places_follow_from_times(standings, crews, handicaps)
-  places_follow_from_times(others, retyped, handicaps)
-  prove identical(times_of(crews, handicaps), times_of(retyped, handicaps))
 }
 
-spec fn times_of(crews: [Crew], handicaps: Table) -> [Int] {
-  crews.map(crew => time_of(crew, handicaps))
+pub proof fn nobody_is_dropped_or_repeated(crews: [Crew], handicaps: Table) {
+  claim if rank(crews, handicaps) returns standings {
+    standings.size == crews.size
+      and every crew in crews { standings.map(standing => standing.crew).count_of(crew) == 1 }
+  }
 }
 
-proof fn places_follow_from_times(standings: [Standing], crews: [Crew], handicaps: Table) {
-  require is_ranking(standings, crews, handicaps)
+pub proof fn order_of_crews_is_ignored(crews: [Crew], shuffled: [Crew], handicaps: Table) {
+  require is_permutation(crews, shuffled)
 
-  claim every standing in standings {
-    crews.has(standing.crew) and standing.adjusted_hundredths == time_of(standing.crew, handicaps)
+  claim if rank(crews, handicaps) returns standings { rank(shuffled, handicaps) == standings }
+  claim if rank(crews, handicaps) fails refusal {
+    rank(shuffled, handicaps) fails other and other == refusal
   }
 
-  claim every standing in standings {
-    standing.place
-      == 1 + times_of(crews, handicaps).count(time => time < standing.adjusted_hundredths)
+  if rank(crews, handicaps) returns standings {
+    if rank(shuffled, handicaps) returns others {
+      only_one_ranking(standings, others, crews, handicaps)
+    }
   }
-
-  prove every standing in standings {
-    standing.adjusted_hundredths == time_of(standing.crew, handicaps)
-  }
-
-  listed = standings.map(standing => standing.crew)
-  times = standings.map(standing => standing.adjusted_hundredths)
-  prove identical(times, times_of(listed, handicaps))
-  permutation_map(listed, crews, crew => time_of(crew, handicaps))
-  prove is_permutation(times, times_of(crews, handicaps))
 }
+
+pub proof fn order_of_fixed_allowances_is_ignored(
+  crews: [Crew],
+  rows: [Handicap],
+  shuffled: [Handicap],
+) {
+  require is_permutation(rows, shuffled)
+
+  claim if Table.new(rows) returns handicaps {
+    if rank(crews, handicaps) returns standings { rank(crews, Table.new(shuffled)) == standings }
+  }
+
+  claim if Table.new(rows) returns handicaps {
+    if rank(crews, handicaps) fails refusal {
+      rank(crews, Table.new(shuffled)) fails other and other == refusal
+    }
+  }
+
+  // Of several conflicts, the one that's named does depend on the order.
+  claim (Table.new(rows) succeeds) == (Table.new(shuffled) succeeds)
+
+  if Table.new(rows) returns handicaps {
+    if Table.new(shuffled) returns reordered {
+      same_handicaps_rank_alike(crews, handicaps, reordered)
+    }
+  }
+}
+
+pub proof fn order_of_published_rows_is_ignored(
+  crews: [Crew],
+  rows: [Row],
+  shuffled: [Row],
+  length_m: Int?,
+) {
+  require is_permutation(rows, shuffled)
+
+  claim (Table.from_rows(rows, length_m) succeeds) == (Table.from_rows(shuffled, length_m) succeeds)
+
+  claim if Table.from_rows(rows, length_m) returns handicaps {
+    if rank(crews, handicaps) returns standings {
+      rank(crews, Table.from_rows(shuffled, length_m)) == standings
+    }
+  }
+
+  claim if Table.from_rows(rows, length_m) returns handicaps {
+    if rank(crews, handicaps) fails refusal {
+      rank(crews, Table.from_rows(shuffled, length_m)) fails other and other == refusal
+    }
+  }
+
+  if Table.from_rows(rows, length_m) returns handicaps {
+    if Table.from_rows(shuffled, length_m) returns reordered {
+      same_handicaps_rank_alike(crews, handicaps, reordered)
+    }
+  }
+}
+
+// ---- Capitals ----
+//
+// `Table.new` and `Table.from_rows` claim that their tables compare labels exactly.
 
 spec fn same_scope(a: Scope, b: Scope) -> Bool {
   match (a, b) {
@@ -400,10 +312,6 @@ spec fn same_scope(a: Scope, b: Scope) -> Bool {
     (:category(x), :category(y)) | (:boat_class(x), :boat_class(y)) => same_letters(x, y)
     else => false
   }
-}
-
-proof fn same_scopes_have_the_same_capitals() {
-  claim every a: Scope, b: Scope { same_scope(a, b) == (in_capitals(a) == in_capitals(b)) }
 }
 
 spec fn same_numbers(a: Row, b: Row) -> Bool { a == Row { ..b, scope: a.scope } }
@@ -417,6 +325,20 @@ spec fn is_row_like(found: Row, scope: Scope, rows: [Row]) -> Bool {
   rows.has(found) and same_scope(found.scope, scope) and every row in rows {
     if same_scope(row.scope, scope) { same_numbers(row, found) }
   }
+}
+
+// The tables have the same length, and read back the same rows for any labels.
+spec fn agree(a: Table, b: Table) -> Bool {
+  a.length_m() == b.length_m() and every category: Text, boat_class: Text {
+    a.rows_that_apply(category, boat_class) == b.rows_that_apply(category, boat_class)
+  }
+}
+
+spec fn is_retyped(a: Crew, b: Crew) -> Bool {
+  a.bow == b.bow
+    and a.raw_ms == b.raw_ms
+    and same_letters(a.category, b.category)
+    and same_letters(a.boat_class, b.boat_class)
 }
 
 // `Table.new` and `Table.from_rows` both claim `has_just`, so this covers a table from either.
@@ -446,25 +368,51 @@ pub proof fn only_capitals_are_overlooked(crew: Crew, rows: [Row], original: Tab
   }
 }
 
-proof fn finds_a_row_like(scope: Scope, rows: [Row], handicaps: Table) {
-  require handicaps.has_just(rows), handicaps.finds_the_least_spellings()
-
-  claim (handicaps.row_matching(scope) is not none) == has_row_like(scope, rows)
-  claim if handicaps.row_matching(scope) is some(found) { is_row_like(found, scope, rows) }
-
-  same_scopes_have_the_same_capitals()
+pub proof fn asking_again_changes_nothing(original: Table) {
+  claim if original.ignoring_capitals() returns once { agree(once.ignoring_capitals(), once) }
 }
 
-pub proof fn only_rows_that_would_conflict_are_refused(rows: [Row], original: Table) {
-  require original.has_just(rows)
+pub proof fn capitals_never_change_a_time(crew: Crew, retyped: Crew, handicaps: Table) {
+  require not handicaps.compares_exactly(), is_retyped(crew, retyped)
 
-  claim (original.ignoring_capitals() succeeds) == every a in rows {
-    every b in rows {
-      if same_scope(a.scope, b.scope) { same_numbers(a, b) }
+  claim exact_time(crew, handicaps) == exact_time(retyped, handicaps)
+  claim if adjusted_hundredths(crew, handicaps) returns time {
+    adjusted_hundredths(retyped, handicaps) == time
+  }
+
+  claim handicaps.rows_for(crew.category, crew.boat_class)
+    == handicaps.rows_for(retyped.category, retyped.boat_class)
+  claim handicaps.allowance_ms(crew.category, crew.boat_class)
+    == handicaps.allowance_ms(retyped.category, retyped.boat_class)
+
+  same_letters_have_the_same_capitals(crew.category, retyped.category)
+  same_letters_have_the_same_capitals(crew.boat_class, retyped.boat_class)
+}
+
+pub proof fn capitals_never_change_a_place(crews: [Crew], retyped: [Crew], handicaps: Table) {
+  require not handicaps.compares_exactly()
+  require crews.size == retyped.size, every at, crew in crews { is_retyped(crew, retyped[at]) }
+
+  claim (rank(crews, handicaps) succeeds) == (rank(retyped, handicaps) succeeds)
+  claim if rank(crews, handicaps) returns standings and rank(retyped, handicaps) returns others {
+    every a in standings {
+      every b in others {
+        if a.crew.bow == b.crew.bow {
+          a.adjusted_hundredths == b.adjusted_hundredths and a.place == b.place
+        }
+      }
     }
   }
 
-  same_scopes_have_the_same_capitals()
+  prove every at in 0..crews.size {
+    exact_time(crews[at], handicaps) == exact_time(retyped[at], handicaps)
+  } by {
+    capitals_never_change_a_time(crews[at], retyped[at], handicaps)
+  }
+
+  if rank(crews, handicaps) returns standings and rank(retyped, handicaps) returns others {
+    same_times_earn_the_same_places(standings, others, crews, retyped, handicaps)
+  }
 }
 
 pub proof fn ignoring_capitals_ignores_the_order_of_rows(
@@ -498,60 +446,31 @@ pub proof fn ignoring_capitals_ignores_the_order_of_rows(
   }
 }
 
-proof fn only_one_spelling_is_least(scope: Scope, rows: [Row], a: Table, b: Table) {
-  require a.has_just(rows), a.finds_the_least_spellings()
-  require b.has_just(rows), b.finds_the_least_spellings()
+// ---- Refusals ----
+//
+// Each call claims when it fails, and what its failure names. The `must` lines in handicap.stet
+// rule out a panic, an overflow and a call that never ends.
 
-  claim a.row_matching(scope) == b.row_matching(scope)
-}
-
-pub proof fn asking_again_changes_nothing(original: Table) {
-  claim if original.ignoring_capitals() returns once { agree(once.ignoring_capitals(), once) }
-}
-
-spec fn agree(a: Table, b: Table) -> Bool {
-  a.length_m() == b.length_m() and every category: Text, boat_class: Text {
-    a.rows_that_apply(category, boat_class) == b.rows_that_apply(category, boat_class)
-  }
-}
-
-proof fn same_handicaps_rank_alike(crews: [Crew], a: Table, b: Table) {
-  require agree(a, b)
-
-  claim if rank(crews, a) returns standings { rank(crews, b) == standings }
-
-  if rank(crews, a) returns standings {
-    if rank(crews, b) returns others { only_one_ranking(standings, others, crews, a) }
-  }
-}
-
-// The rules leave no choice, so any two lists that follow them are the same.
-proof fn only_one_ranking(a: [Standing], b: [Standing], crews: [Crew], handicaps: Table) {
-  require is_ranking(a, crews, handicaps), is_ranking(b, crews, handicaps)
-
-  claim identical(a, b)
-
-  crews_a = a.map(standing => standing.crew)
-  crews_b = b.map(standing => standing.crew)
-  prove every standing in a {
-    standing.adjusted_hundredths == time_of(standing.crew, handicaps)
+pub proof fn a_valid_race_is_never_refused(crews: [Crew], rows: [Handicap]) {
+  require rows.all_distinct(row => (row.category, row.boat_class))
+  require crews.all_distinct(crew => crew.bow)
+  require every crew in crews {
+    any row in rows {
+      is_row_for(row, crew) and crew.raw_ms > max(0, row.allowance_ms)
+    }
   }
 
-  prove every standing in b {
-    standing.adjusted_hundredths == time_of(standing.crew, handicaps)
+  claim rank(crews, Table.new(rows)).size == crews.size
+}
+
+pub proof fn only_rows_that_would_conflict_are_refused(rows: [Row], original: Table) {
+  require original.has_just(rows)
+
+  claim (original.ignoring_capitals() succeeds) == every a in rows {
+    every b in rows {
+      if same_scope(a.scope, b.scope) { same_numbers(a, b) }
+    }
   }
 
-  permutation_transitive(crews_a, crews, crews_b)
-  permutation_sorted(crews_a, crews_b, (x, y) => is_ahead(x, y, handicaps))
-  prove every at in 0..a.size { a[at].crew == b[at].crew }
-}
-
-spec fn is_ahead(a: Crew, b: Crew, handicaps: Table) -> Bool {
-  (time_of(a, handicaps), a.bow) < (time_of(b, handicaps), b.bow)
-}
-
-// The 0 only gives this a value for every crew. A ranked crew always has a handicap.
-spec fn time_of(crew: Crew, handicaps: Table) -> Int {
-  exact = exact_time(crew, handicaps) else return 0
-  (exact + 5_000_000_000_000).floor_div(10_000_000_000_000)
+  same_scopes_have_the_same_capitals()
 }

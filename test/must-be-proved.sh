@@ -1,14 +1,14 @@
 #!/bin/sh
 # `must be proved` covers only its own file and what that imports, so each module needs the line.
-# This adds a `tested claim` to a copy of each module in turn, and expects `stet prove` to refuse it.
+# This adds a `tested claim` to a copy of each file in turn, and expects `stet prove` to refuse it.
 set -eu
 
 copy=$(mktemp -d)
 trap 'rm -rf "$copy"' EXIT
 cp ./*.stet "$copy"
-if [ -d proofs ]; then cp -R proofs "$copy"; fi
+cp -R proofs "$copy"
 
-for module in *.stet; do
+for module in *.stet proofs/*.stet; do
   if [ "$module" = package.stet ]; then continue; fi
 
   printf '\npub proof fn only_tested(n: Int) { tested claim n - 1 < n }\n' >> "$copy/$module"
@@ -23,5 +23,5 @@ for module in *.stet; do
     exit 1
   fi
 
-  cp "$module" "$copy"
+  cp "$module" "$copy/$module"
 done
