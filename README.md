@@ -145,7 +145,7 @@ One bad crew stops the whole ranking, and the failure gives its bow number.
 - **`Row` can't be saved as JSON directly.** A program that saves its table that way needs a row type of its own.
 
 ## What's proved
-These hold for every input. The claims are in handicap.stet and proved.stet, and `stet prove` refuses a claim in either that's only tested.
+These hold for every input. The claims are in handicap.stet, its parts and proved.stet, and `stet prove` refuses any of them that's only tested.
 
 Times:
 - An adjusted time is the raw time multiplied by each factor that applies, less each allowance that applies. The exact result is rounded once, to hundredths, with halves going up.
