@@ -49,21 +49,44 @@ pub fn Table.from_rows(rows: [Row], length_m: Int? = none) -> Table
     length = Length.of(meters) else fail InvalidLength { length_m: meters }
   }
 
+  Table.build(rows, length, row => row)
+}
+
+// Builds a table from either kind of row. Each is turned into a `Row` only as it's reached, since
+// making a list of them first would slow `Table.new` down.
+fn Table.build<Given>(given: [Given], length: Length?, to_row: pure fn(Given) -> Row) -> Table
+    fails InvalidRow {
+  spec rows = given.map(item => to_row(item))
+
+  claim succeeds == are_valid_before(rows.size, rows, length)
+  claim if succeeds {
+    result.length == length and result.has_just(rows) and result.compares_exactly()
+  }
+
+  claim if fails bad {
+    any at, row in rows {
+      row.scope == bad.scope
+        and first_fault(row, rows[..at], length) == bad.fault
+        and are_valid_before(at, rows, length)
+    }
+  }
+
   var parts = Map<Scope, Parts>()
-  for at, row in rows {
-    invariant are_valid_before(at, rows, length_m)
+  for at, item in given {
+    invariant are_valid_before(at, rows, length)
     invariant every done in rows[..at] {
       parts.get(done.scope) is some(kept) and row_of(done.scope, kept) == done
     }
 
     invariant every scope, kept in parts { rows[..at].has(row_of(scope, kept)) }
 
+    row = to_row(item)
     checked = checked_parts(row, length)
-    if parts.get(row.scope) is some(earlier) and earlier != checked {
-      fail InvalidRow { scope: row.scope, fault: :conflict }
+    if parts.get(row.scope) is some(earlier) {
+      if earlier != checked { fail InvalidRow { scope: row.scope, fault: :conflict } }
+    } else {
+      parts.put(row.scope, checked)
     }
-
-    parts[row.scope] = checked
   }
 
   Table { parts, length }
@@ -156,28 +179,14 @@ pub fn Table.new(rows: [Handicap]) -> Table fails ConflictingHandicaps {
     }
   }
 
-  var parts = Map<Scope, Parts>()
-  for at, row in rows {
-    invariant every done in rows[..at] {
-      parts.get(:pair(done.category, done.boat_class)) == Parts { fixed_ms: done.allowance_ms }
-    }
-
-    invariant every scope, kept in parts {
-      any done in rows[..at] {
-        scope == :pair(done.category, done.boat_class)
-          and kept == Parts { fixed_ms: done.allowance_ms }
-      }
-    }
-
-    scope = Scope.pair(row.category, row.boat_class)
-    if parts.get(scope) is some(earlier) and earlier.fixed_ms != row.allowance_ms {
-      fail ConflictingHandicaps { category: row.category, boat_class: row.boat_class }
-    }
-
-    parts[scope] = Parts { fixed_ms: row.allowance_ms }
+  Table.build(rows, none, row => Row {
+    scope: :pair(row.category, row.boat_class),
+    allowance_ms: row.allowance_ms,
+  }) catch invalid {
+    // A fixed allowance can't be out of range, so the only fault is a conflict between two pairs.
+    :pair(category, boat_class) = invalid.scope else never
+    fail ConflictingHandicaps { category, boat_class }
   }
-
-  Table { parts, length: none }
 }
 
 pub spec fn as_row(row: Handicap) -> Row {
