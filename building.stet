@@ -148,21 +148,7 @@ ConflictingHandicaps is Shown {
 // refused, since choosing one would make the ranking depend on their order.
 pub fn Table.new(rows: [Handicap]) -> Table fails ConflictingHandicaps {
   claim fails == any a in rows {
-    any b in rows { conflict(a, b) }
-  }
-
-  claim if succeeds {
-    every row in rows {
-      result.allowance_ms(row.category, row.boat_class) == row.allowance_ms
-    }
-  }
-
-  claim if succeeds {
-    every category: Text, boat_class: Text {
-      if result.allowance_ms(category, boat_class) is not none {
-        any row in rows { row.category == category and row.boat_class == boat_class }
-      }
-    }
+    any b in rows { contradicts(a, b) }
   }
 
   claim if succeeds {
@@ -176,6 +162,22 @@ pub fn Table.new(rows: [Handicap]) -> Table fails ConflictingHandicaps {
       row.category == named.category
         and row.boat_class == named.boat_class
         and is_first_contradiction(at, rows)
+    }
+  }
+
+  // What `allowance_ms` reads back follows from its own claim and those above. It's stated as well
+  // because callers' proofs rely on it, and the prover doesn't always work it out for them.
+  claim if succeeds {
+    every row in rows {
+      result.allowance_ms(row.category, row.boat_class) == row.allowance_ms
+    }
+  }
+
+  claim if succeeds {
+    every category: Text, boat_class: Text {
+      if result.allowance_ms(category, boat_class) is not none {
+        any row in rows { row.category == category and row.boat_class == boat_class }
+      }
     }
   }
 
@@ -193,15 +195,18 @@ pub spec fn as_row(row: Handicap) -> Row {
   Row { scope: :pair(row.category, row.boat_class), allowance_ms: row.allowance_ms }
 }
 
-pub spec fn conflict(a: Handicap, b: Handicap) -> Bool {
+pub spec fn contradicts(a: Handicap, b: Handicap) -> Bool {
   a.category == b.category and a.boat_class == b.boat_class and a.allowance_ms != b.allowance_ms
 }
 
-// This row conflicts with an earlier one, and the earlier ones all agree.
+// The older name for `contradicts`, which is kept only because callers' proofs may use it.
+pub spec fn conflict(a: Handicap, b: Handicap) -> Bool { contradicts(a, b) }
+
+// This row contradicts an earlier one, and the earlier ones all agree.
 pub spec fn is_first_contradiction(at: Int, rows: [Handicap]) -> Bool {
   0 <= at < rows.size
-    and any earlier in rows[..at] { conflict(earlier, rows[at]) }
+    and any earlier in rows[..at] { contradicts(earlier, rows[at]) }
     and every a in rows[..at] {
-      every b in rows[..at] { not conflict(a, b) }
+      every b in rows[..at] { not contradicts(a, b) }
     }
 }
