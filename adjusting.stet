@@ -30,8 +30,11 @@ pub fn adjusted_hundredths(crew: Crew, handicaps: Table) -> Int fails InvalidCre
 
   bow = crew.bow
   if crew.raw_ms <= 0 { fail InvalidCrew { bow, problem: :raw_time_not_positive } }
-  (a, b) = handicaps.parts_for(crew.category, crew.boat_class)
-    else fail InvalidCrew { bow, problem: :no_handicap }
+  (a, b) = match handicaps.choose_rows(crew.category, crew.boat_class, (_, parts) => parts) {
+    some(:own(own)) => (own, Parts {})  // Parts that are left out do nothing.
+    some(:lists(for_category, for_class)) => (for_category, for_class)
+    none => fail InvalidCrew { bow, problem: :no_handicap }
+  }
 
   // This takes up to 106 bits, but the hundredths always fit in an Int.
   var exact =

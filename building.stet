@@ -75,10 +75,10 @@ fn Table.build<Given>(given: [Given], length: Length?, to_row: pure fn(Given) ->
   for at, item in given {
     invariant are_valid_before(at, rows, length)
     invariant every done in rows[..at] {
-      parts.get(done.scope) is some(kept) and row_of(done.scope, kept) == done
+      parts.get(done.scope) is some(kept) and kept.with_scope(done.scope) == done
     }
 
-    invariant every scope, kept in parts { rows[..at].has(row_of(scope, kept)) }
+    invariant every scope, kept in parts { rows[..at].has(kept.with_scope(scope)) }
 
     row = to_row(item)
     checked = checked_parts(row, length)
@@ -123,8 +123,8 @@ pub spec fn are_valid_before(end: Int, rows: [Row], length_m: Int?) -> Bool {
 
 // The table has each of these rows, and no other.
 pub spec fn Table.has_just(self, rows: [Row]) -> Bool {
-  every row in rows { @row(row.scope) == row } and every scope: Scope {
-    if @row(scope) is some(row) { rows.has(row) }
+  every row in rows { @row_spelled_exactly(row.scope) == row } and every scope: Scope {
+    if @row_spelled_exactly(scope) is some(row) { rows.has(row) }
   }
 }
 

@@ -65,8 +65,8 @@ fn labels_of(scope: Scope) -> (Str, Str) {
 
 pub spec fn Table.has_conflicting_spellings(self, a: Scope, b: Scope) -> Bool {
   in_capitals(a) == in_capitals(b)
-    and @row(a) is some(a_row)
-    and @row(b) is some(b_row)
+    and @row_spelled_exactly(a) is some(a_row)
+    and @row_spelled_exactly(b) is some(b_row)
     and a_row != Row { ..b_row, scope: a }
 }
 

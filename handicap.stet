@@ -46,6 +46,15 @@ type Length = Int where 1 <= it <= 1_000_000
 // A row's numbers, once they've been checked.
 type Parts { factor: Factor = million, ms_per_1000m: Per1000m = 0, fixed_ms: Int = 0 }
 
+fn Parts.with_scope(self, scope: Scope) -> Row {
+  Row {
+    scope,
+    factor_millionths: @factor,
+    allowance_ms_per_1000m: @ms_per_1000m,
+    allowance_ms: @fixed_ms,
+  }
+}
+
 // A regatta's handicaps, with at most one row for each scope, and the length of its course.
 pub type Table {
   parts: Map<Scope, Parts>,

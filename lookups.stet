@@ -10,10 +10,11 @@ pub fn Table.length_m(self) -> Int? { @length }
 pub fn Table.rows_for(self, category: Str, boat_class: Str) -> List<Row> {
   claim result == @rows_that_apply(category, boat_class)
 
-  if @row_matching(:pair(category, boat_class)) is some(own) { return [own] }
-  for_category = @row_matching(:category(category)) else return []
-  for_class = @row_matching(:boat_class(boat_class)) else return []
-  [for_category, for_class]
+  match @choose_rows(category, boat_class, (scope, parts) => parts.with_scope(scope)) {
+    some(:own(own)) => [own]
+    some(:lists(for_category, for_class)) => [for_category, for_class]
+    none => []
+  }
 }
 
 // Returns none unless this pair has its own row, and a fixed allowance is the whole of it.
@@ -24,37 +25,30 @@ pub fn Table.allowance_ms(self, category: Str, boat_class: Str) -> Int? {
     else => none
   }
 
-  own = try @parts_matching(:pair(category, boat_class))
+  own = try @find(:pair(category, boat_class), (_, parts) => parts)
   if own.factor == million and own.ms_per_1000m == 0 { own.fixed_ms } else { none }
 }
 
-// The numbers of the rows that `rows_for` gives. A pair's own row comes with parts that do nothing.
-fn Table.parts_for(self, category: Str, boat_class: Str) -> (Parts, Parts)? {
-  if @parts_matching(:pair(category, boat_class)) is some(own) { return (own, Parts {}) }
-  (try @parts_matching(:category(category)), try @parts_matching(:boat_class(boat_class)))
+// The pair's own row, or the category's and then the class's.
+type Chosen<T> = own(T) | lists(T, T)
+
+// Chooses the rows that apply, both to time a crew and to read them back. `keep` takes what the
+// caller needs of each, so that timing a crew doesn't copy a row's labels.
+fn Table.choose_rows<T: Owned>(
+  self,
+  category: Str,
+  boat_class: Str,
+  keep: pure fn(Scope, Parts) -> T,
+) -> Chosen<T>? {
+  if @find(:pair(category, boat_class), keep) is some(own) { return :own(own) }
+  :lists(try @find(:category(category), keep), try @find(:boat_class(boat_class), keep))
 }
 
-internal fn Table.row_matching(self, scope: Scope) -> Row? {
-  spellings = @spellings else return @row(scope)
-  @row(try spellings.get(in_capitals(scope)))
-}
-
-// The numbers of the row that `row_matching` gives, without copying its labels.
-fn Table.parts_matching(self, scope: Scope) -> Parts? {
-  spellings = @spellings else return @parts.get(scope)
-  @parts.get(try spellings.get(in_capitals(scope)))
-}
-
-// The row that's spelled exactly this way.
-fn Table.row(self, scope: Scope) -> Row? { row_of(scope, try @parts.get(scope)) }
-
-fn row_of(scope: Scope, parts: Parts) -> Row {
-  Row {
-    scope,
-    factor_millionths: parts.factor,
-    allowance_ms_per_1000m: parts.ms_per_1000m,
-    allowance_ms: parts.fixed_ms,
-  }
+// Finds the row for one scope, in whichever way this table compares labels.
+fn Table.find<T: Owned>(self, scope: Scope, keep: pure fn(Scope, Parts) -> T) -> T? {
+  spellings = @spellings else return keep(scope, try @parts.get(scope))
+  spelled = try spellings.get(in_capitals(scope))
+  keep(spelled, try @parts.get(spelled))
 }
 
 pub spec fn Table.rows_that_apply(self, category: Text, boat_class: Text) -> [Row] {
@@ -67,4 +61,14 @@ pub spec fn Table.rows_that_apply(self, category: Text, boat_class: Text) -> [Ro
     (none, some(a), some(b)) => [a, b]
     else => []
   }
+}
+
+// The row that the table matches with this scope, which may be spelled in other capitals.
+internal spec fn Table.row_matching(self, scope: Scope) -> Row? {
+  spellings = @spellings else return @row_spelled_exactly(scope)
+  @row_spelled_exactly(try spellings.get(in_capitals(scope)))
+}
+
+spec fn Table.row_spelled_exactly(self, scope: Scope) -> Row? {
+  (try @parts.get(scope)).with_scope(scope)
 }
