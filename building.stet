@@ -89,7 +89,7 @@ fn Table.build<Given>(given: [Given], length: Length?, to_row: pure fn(Given) ->
     }
   }
 
-  Table { parts, length }
+  Table { parts, length, matching: :exact }
 }
 
 fn checked_parts(row: Row, length: Length?) -> Parts fails InvalidRow {
@@ -128,7 +128,7 @@ pub spec fn Table.has_just(self, rows: [Row]) -> Bool {
   }
 }
 
-pub spec fn Table.compares_exactly(self) -> Bool { @spellings is none }
+pub spec fn Table.compares_exactly(self) -> Bool { @matching is :exact }
 
 // ---- From fixed allowances ----
 

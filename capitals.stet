@@ -29,7 +29,7 @@ pub fn Table.ignoring_capitals(self) -> Table fails ConflictingSpellings {
       if not _rest.has(done) {
         spellings.get(in_capitals(done)) is some(kept)
           and @parts.get(kept) == done_parts
-          and labels_of(kept) <= labels_of(done)
+          and spelling_sort_key(kept) <= spelling_sort_key(done)
       }
     }
 
@@ -37,14 +37,15 @@ pub fn Table.ignoring_capitals(self) -> Table fails ConflictingSpellings {
     if spellings.get(key) is some(kept) {
       if @parts[kept] != parts { fail ConflictingSpellings { scope: kept, other: scope } }
 
-      // The least spelling is kept, so that what's read back doesn't depend on the rows' order.
-      if labels_of(kept) < labels_of(scope) { continue }
+      // The spelling with a capital where they first differ is kept, so that what's read back
+      // doesn't depend on the rows' order.
+      if spelling_sort_key(kept) < spelling_sort_key(scope) { continue }
     }
 
     spellings[key] = scope
   }
 
-  Table { ..self, spellings }
+  Table { ..self, matching: :ignoring_capitals(spellings) }
 }
 
 internal fn in_capitals(scope: Scope) -> Scope {
@@ -55,7 +56,9 @@ internal fn in_capitals(scope: Scope) -> Scope {
   }
 }
 
-fn labels_of(scope: Scope) -> (Str, Str) {
+// Orders the spellings of one scope. Text is compared by its bytes, and A to Z come before a to z,
+// so the least spelling is the one with a capital where they first differ: Mixed, mIXED, mixed.
+fn spelling_sort_key(scope: Scope) -> (Str, Str) {
   match scope {
     :pair(category, boat_class) => (category, boat_class)
     :category(category) => (category, "")
@@ -75,13 +78,13 @@ pub spec fn Table.has_same_handicaps(self, other: Table) -> Bool {
 }
 
 // The rows that differ only in capitals have the same numbers, and the one that's found has the
-// least spelling of them. Nothing else is found.
+// least spelling of them, by `spelling_sort_key`. Nothing else is found.
 pub spec fn Table.finds_the_least_spellings(self) -> Bool {
-  @spellings is some(spellings)
+  @matching is :ignoring_capitals(spellings)
     and every key, kept in spellings { @parts.has(kept) and in_capitals(kept) == key }
     and every scope, parts in @parts {
       spellings.get(in_capitals(scope)) is some(kept)
         and @parts.get(kept) == parts
-        and labels_of(kept) <= labels_of(scope)
+        and spelling_sort_key(kept) <= spelling_sort_key(scope)
     }
 }

@@ -55,14 +55,12 @@ fn Parts.with_scope(self, scope: Scope) -> Row {
   }
 }
 
+// How a table matches a crew's labels with a row's. To ignore capitals it keeps an index, from a
+// scope in capitals to the spelling that the organizer gave its row.
+type Matching = exact | ignoring_capitals(Map<Scope, Scope>)
+
 // A regatta's handicaps, with at most one row for each scope, and the length of its course.
-pub type Table {
-  parts: Map<Scope, Parts>,
-  length: Length?,
-  // Only a table that ignores capitals has this. It leads from a scope in capitals to its row's key
-  // in `parts`, which is spelled as the organizer gave it.
-  spellings: Map<Scope, Scope>? = none,
-}
+pub type Table { parts: Map<Scope, Parts>, length: Length?, matching: Matching }
   claim if @length is none {
     every _, parts in @parts { parts.ms_per_1000m == 0 }
   }

@@ -46,9 +46,13 @@ fn Table.choose_rows<T: Owned>(
 
 // Finds the row for one scope, in whichever way this table compares labels.
 fn Table.find<T: Owned>(self, scope: Scope, keep: pure fn(Scope, Parts) -> T) -> T? {
-  spellings = @spellings else return keep(scope, try @parts.get(scope))
-  spelled = try spellings.get(in_capitals(scope))
-  keep(spelled, try @parts.get(spelled))
+  match @matching {
+    :exact => keep(scope, try @parts.get(scope))
+    :ignoring_capitals(spellings) => {
+      spelled = try spellings.get(in_capitals(scope))
+      keep(spelled, try @parts.get(spelled))
+    }
+  }
 }
 
 pub spec fn Table.rows_that_apply(self, category: Text, boat_class: Text) -> [Row] {
@@ -65,8 +69,10 @@ pub spec fn Table.rows_that_apply(self, category: Text, boat_class: Text) -> [Ro
 
 // The row that the table matches with this scope, which may be spelled in other capitals.
 internal spec fn Table.row_matching(self, scope: Scope) -> Row? {
-  spellings = @spellings else return @row_spelled_exactly(scope)
-  @row_spelled_exactly(try spellings.get(in_capitals(scope)))
+  match @matching {
+    :exact => @row_spelled_exactly(scope)
+    :ignoring_capitals(spellings) => @row_spelled_exactly(try spellings.get(in_capitals(scope)))
+  }
 }
 
 spec fn Table.row_spelled_exactly(self, scope: Scope) -> Row? {
