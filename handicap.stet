@@ -38,9 +38,7 @@ pub data Row {
 }
 
 type Factor = Int where 100_000 <= it <= 2_000_000
-
 type Per1000m = Int where -1_000_000 <= it <= 1_000_000
-
 type Length = Int where 1 <= it <= 1_000_000
 
 // A row's numbers, once they've been checked.

@@ -67,14 +67,16 @@ pub spec fn Table.rows_that_apply(self, category: Text, boat_class: Text) -> [Ro
   }
 }
 
-// The row that the table matches with this scope, which may be spelled in other capitals.
-internal spec fn Table.row_matching(self, scope: Scope) -> Row? {
+// The row that the table matches with this scope, which may be spelled in other capitals. Only
+// claims use this and `row_spelled_exactly`, so they stay apart from `find`, which they check. They
+// aren't marked `spec`, because callers' proofs about rankings then need a longer search.
+internal fn Table.row_matching(self, scope: Scope) -> Row? {
   match @matching {
     :exact => @row_spelled_exactly(scope)
     :ignoring_capitals(spellings) => @row_spelled_exactly(try spellings.get(in_capitals(scope)))
   }
 }
 
-spec fn Table.row_spelled_exactly(self, scope: Scope) -> Row? {
+fn Table.row_spelled_exactly(self, scope: Scope) -> Row? {
   (try @parts.get(scope)).with_scope(scope)
 }
