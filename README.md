@@ -189,7 +189,7 @@ Refusals:
 - That a field of 500,000 crews, a table of 400,000 rows, and one of 200,000 that ignores capitals, are each handled within a test's time limit.
 - The demo, and the examples above, which test/readme.sh runs in a fresh project.
 
-tests/model.tests also compares rankings and refusals with a slow model that shares no logic with the package. No rule above depends on a check of the answer at run time.
+tests/against_model.tests also compares rankings and refusals with a slow model, in tests/model.tests, that shares no logic with the package. No rule above depends on a check of the answer at run time.
 
 To run every check:
 
