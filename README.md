@@ -1,12 +1,14 @@
 # handicap
-A Stet package that adjusts masters rowing times by age and boat-class handicaps, and ranks the crews. It uses whole numbers only, and reads nothing but its arguments, so results that are recomputed later match the ones published on the day.
+Masters regattas race crews of mixed ages and boat classes together, and then rank them on handicapped times. This Stet package does that for a results program. You give it the regatta's handicap table and each crew's raw finishing time, and it returns the adjusted times and the places.
 
-## Using it
-Add it to your project, where DIR is this folder:
+It uses whole numbers only, and reads nothing but its arguments, so results that are recomputed later match the ones published on the day.
+
+## Ranking a race
+Add the package to your project, where DIR is this folder:
 
     stet add DIR regatta/handicap
 
-Then give it the regatta's table and the crews' raw times:
+Then build a table of handicaps, and pass it to `rank` with the crews. Each crew has a bow number, an age category, a boat class and a raw time in milliseconds:
 
 ```stet
 import regatta/handicap { Crew, Handicap, Table }
@@ -35,7 +37,7 @@ That prints each place, bow number and adjusted time, in hundredths of a second:
     1: bow 4, 23000
     3: bow 1, 23105
 
-demo/main.stet is a longer example, which prints times as 3:50.00.
+Bows 2 and 4 both round to 230.00 seconds, so they share first place and are listed by bow number. demo/main.stet is a longer example, which prints times as 3:50.00.
 
 Each `Handicap` is a fixed allowance in milliseconds for one pair of age category and boat class. It's taken off the raw time, and a negative one adds time. Categories and classes are your own labels, and are compared exactly, so "D" isn't "d", unless you [ask to ignore capitals](#ignoring-capitals).
 
@@ -141,31 +143,31 @@ One bad crew stops the whole ranking, and the failure gives its bow number.
 ## Limits
 - **A mistyped label gives no warning.** A pair's row with a mistyped label, such as "4x " with a space, matches nobody, so the crew is timed by its category's row and its class's. Read back with `rows_for` to see which rows applied.
 - **Labels are compared as they're stored.** If an accent is stored as a separate mark, the letter under it is one of a to z, so its capitals can be ignored. It never matches the same accented letter stored as one character.
-- **Older programs build and answer as before, but can prove less.** One that was written for fixed allowances alone can no longer prove that, with any table, a timed crew has a fixed allowance.
+- **Older programs build and answer as before.** But one that was written for fixed allowances alone can no longer prove that, with any table, a timed crew has a fixed allowance.
 - **`Row` can't be saved as JSON directly.** A program that saves its table that way needs a row type of its own.
 
 ## What's proved
-These hold for every input. The claims are in handicap.stet, its parts and proved.stet, and `stet prove` refuses any of them that's only tested.
+These rules hold for every input. proved.stet has their claims under the same four headings, and says which are claimed on the calls themselves. `stet prove` refuses any of those claims that's only tested.
 
-Times:
+### Times
 - An adjusted time is the raw time multiplied by each factor that applies, less each allowance that applies. The exact result is rounded once, to hundredths, with halves going up.
 - If a crew's pair has a row, only that row applies. Otherwise the crew needs both its category's row and its class's, and is never timed on just one.
 - A table gives back the length that it was given, and the rows that apply. `allowance_ms` gives an allowance just when the pair has its own row, and that allowance is the whole handicap.
 
-Places:
+### Places
 - With any table, in one category and class, a crew with a faster raw time never gets a slower adjusted time, or a worse place.
 - Across categories and classes, a crew that's ahead on handicap before rounding never gets a worse place, and one that's ahead by 10 ms or more gets a better one.
 - Crews are listed by rounded time and then by bow number, and share a place exactly when their rounded times are equal. A place is one more than the number of faster crews, as in 1, 2, 2, 4.
 - Every crew appears exactly once in the ranking, and nobody else does.
 - Reordering the crews or the table's rows doesn't change the ranking, the failure that `rank` gives, or whether the table is refused.
 
-Capitals:
+### Capitals
 - A table from `Table.new` or `Table.from_rows` compares labels exactly.
 - A table that ignores capitals reads a to z as A to Z, and overlooks nothing else. Its rows have the original's numbers, and it has the same length. Asking it to ignore capitals again changes nothing.
 - With such a table, changing the capitals in crews' labels never changes an adjusted time, a place, or whether the race is refused.
 - Such a table reads a row back as the organizer spelled it. If there are several spellings, the rows' order doesn't decide which is read back.
 
-Refusals:
+### Refusals
 - Each call fails in just the cases listed under [The calls](#the-calls), so a valid race is never refused.
 - A refusal names a real fault:
   - `rank` names the lowest repeated bow number, or else the invalid crew with the lowest bow number and a problem that it has.
@@ -182,16 +184,30 @@ Refusals:
 - They say nothing about how long a call takes.
 
 ## What's only tested
-- The wording of the failures' messages.
-- What a row's parts are when they're left out.
-- That D is read back, and not d, when both have rows with the same handicap.
-- That a program written for fixed allowances alone still builds.
-- That a field of 500,000 crews, a table of 400,000 rows, and one of 200,000 that ignores capitals, are each handled within a test's time limit.
-- The demo, and the examples above, which test/readme.sh runs in a fresh project.
+Tests check these things, and no proof covers them:
+- Each failure's message has the right words.
+- A part that's left out of a row has the value in the table above.
+- D is read back, and not d, when both have rows with the same handicap.
+- A program that was written for fixed allowances alone still builds, and a sample of a caller's proofs still passes.
+- A field of 500,000 crews, a table of 400,000 rows, and one of 200,000 that ignores capitals, are each handled within a test's time limit.
+- The demo and the examples above print what they should. test/readme.sh runs the examples in a fresh project.
 
-tests/against_model.tests also compares rankings and refusals with a slow model, in tests/model.tests, that shares no logic with the package. No rule above depends on a check of the answer at run time.
+The tests also compare rankings and refusals with a slow model that shares no logic with the package. No rule above depends on a check of the answer at run time.
 
-To run every check:
+## Working on the package
+NOTES.md has the rules that must always hold.
+
+| File | What it holds |
+|-|-|
+| handicap.stet | The types that the whole package uses, and the list of its five parts |
+| building.stet, capitals.stet, lookups.stet, adjusting.stet, ranking.stet | The parts, each with one job and its claims |
+| proved.stet, proofs/lemmas.stet | The proved rules in an organizer's terms, and the lemmas behind them |
+| handicap.tests | Examples of each rule, by subject |
+| tests/model.tests, tests/inputs.tests, tests/against_model.tests | The slow model, the makers of inputs, and the tests that compare the package with the model |
+| tests/sizes.tests | The very large fields and tables |
+| tests/older_programs.tests, tests/caller/proved.stet | What a caller's code and proofs rely on |
+
+These two commands run every check:
 
     stet prove --thorough
     stet test --thorough --scripts
