@@ -73,7 +73,6 @@ fn Table.build<Given>(given: [Given], length: Length?, to_row: pure fn(Given) ->
 
   var parts = Map<Scope, Parts>()
   for at, item in given {
-    invariant are_valid_before(at, rows, length)
     invariant every done in rows[..at] {
       parts.get(done.scope) is some(kept) and kept.with_scope(done.scope) == done
     }

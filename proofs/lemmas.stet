@@ -60,11 +60,16 @@ proof fn places_follow_from_times(standings: [Standing], crews: [Crew], handicap
       == 1 + times_of(crews, handicaps).count(time => time < standing.adjusted_hundredths)
   }
 
+  // The standings have the times of the crews that they list.
   each_standing_has_its_crews_time(standings, crews, handicaps)
   listed = standings.map(standing => standing.crew)
   times = standings.map(standing => standing.adjusted_hundredths)
   prove identical(times, times_of(listed, handicaps))
+
+  // Those are the race's crews in another order.
   permutation_map(listed, crews, crew => time_of(crew, handicaps))
+
+  // So both lists have as many times that are faster than a given one.
   prove is_permutation(times, times_of(crews, handicaps))
 }
 
